@@ -1,0 +1,77 @@
+// The puzzle's grid of letters, and the ways to move through it.
+import unicode
+import ./letters
+
+// Rows and columns count from 0, at the top left.
+pub data Cell { row: Int, column: Int }
+
+pub table Direction | label: Str   | row_step: Int | column_step: Int {
+  right             | "right"      | 0             | 1
+  down_right        | "down-right" | 1             | 1
+  down              | "down"       | 1             | 0
+  down_left         | "down-left"  | 1             | -1
+  left              | "left"       | 0             | -1
+  up_left           | "up-left"    | -1            | -1
+  up                | "up"         | -1            | 0
+  up_right          | "up-right"   | -1            | 1
+}
+
+pub fn Cell.next(self, direction: Direction) -> Cell {
+  Cell { row: @row + direction.row_step, column: @column + direction.column_step }
+}
+
+pub fn Cell.previous(self, direction: Direction) -> Cell {
+  Cell { row: @row - direction.row_step, column: @column - direction.column_step }
+}
+
+// A rectangle of letters, with their case folded.
+pub type Grid { pub readonly rows: List<List<Char>>, pub readonly width: Size }
+  claim every row in @rows { row.size == @width }
+
+pub fn Grid.height(self) -> Size { @rows.size }
+
+pub fn Grid.has(self, cell: Cell) -> Bool {
+  0 <= cell.row < @height() and 0 <= cell.column < @width
+}
+
+pub fn Grid.letter(self, cell: Cell) -> Char {
+  require @has(cell)
+
+  @rows[cell.row][cell.column]
+}
+
+pub type GridError =
+  | empty
+  | not_a_letter(line: Int, character: Char)
+  | uneven_row(line: Int, size: Int, width: Int)
+
+pub fn GridError.message(self) -> Text {
+  match self {
+    :empty => "the grid has no letters"
+    :not_a_letter(line, character) =>
+      "line {line}: '{character}' (U+{Int(character).hex(4).upper_ascii()}) isn't a letter"
+    :uneven_row(line, size, width) =>
+      "line {line}: this row has {size.with_noun("letter", "letters")}, but the first has {width}"
+  }
+}
+
+// Reads a row from each line that isn't blank.
+pub fn parse(text: Str) -> Grid {
+  var rows = List<List<Char>>()
+  for index, line in letters.split_lines(text) {
+    row = letters.fold(line)
+    if row.is_empty() { continue }
+    if row.first_where(c => not unicode.is_letter(c)) is some(character) {
+      fail GridError.not_a_letter(index + 1, character)
+    }
+
+    if rows.first() is some(first) and first.size != row.size {
+      fail GridError.uneven_row(index + 1, row.size, first.size)
+    }
+
+    rows.push(row)
+  }
+
+  width = rows.first()?.size else fail GridError.empty
+  Grid { rows, width }
+}
