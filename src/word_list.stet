@@ -1,0 +1,30 @@
+// Lists of words, with one word or phrase on each line.
+import unicode
+import ./letters
+
+// A word as it would be written into a grid, with its case folded. It never has a line break, which
+// leaves that character free to separate the lines of the grid.
+pub type Word = List<Char> where it.size > 0 and not it.has('\n')
+
+pub data Entry { line: Int, typed: Text, word: Word }
+
+// A puzzle hides "X-ray", "o'clock" and "St. Ives" without their punctuation. Anything else stays,
+// so that "mp3" isn't taken for "mp", nor "cat, dog" for one word.
+fn is_left_out(c: Char) -> Bool {
+  c is '\'' | '’' | '‘' | '.' or unicode.category(c) is :dash_punctuation
+}
+
+// Returns an entry for each line that has a word, including any that repeat an earlier one.
+pub fn parse(text: Str) -> List<Entry> {
+  var entries = List<Entry>()
+  for index, line in letters.split_lines(text) {
+    kept = letters.fold(line).filter(c => not is_left_out(c))
+    if kept.is_empty() { continue }
+    entries.push(Entry { line: index + 1, typed: unicode.trim(line), word: kept })
+  }
+
+  entries
+}
+
+// A grid has only letters, so an entry with anything else can never be found.
+pub fn Entry.is_all_letters(self) -> Bool { @word.all(c => unicode.is_letter(c)) }
