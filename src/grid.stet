@@ -24,6 +24,11 @@ pub fn Cell.previous(self, direction: Direction) -> Cell {
   Cell { row: @row - direction.row_step, column: @column - direction.column_step }
 }
 
+pub spec fn Cell.is_steps_from(self, start: Cell, direction: Direction, steps: Int) -> Bool {
+  @row == start.row + steps * direction.row_step
+    and @column == start.column + steps * direction.column_step
+}
+
 // A rectangle of letters, with their case folded.
 pub type Grid { pub readonly rows: List<List<Char>>, pub readonly width: Size }
   claim every row in @rows { row.size == @width }
@@ -38,6 +43,16 @@ pub fn Grid.letter(self, cell: Cell) -> Char {
   require @has(cell)
 
   @rows[cell.row][cell.column]
+}
+
+// Whether a person who starts at this cell, and goes straight on in this direction, reads this word
+// without leaving the grid. The claims are stated with this, and the code doesn't use it.
+pub spec fn Grid.spells(self, word: [Char], start: Cell, direction: Direction) -> Bool {
+  every k in 0..word.size {
+    row = start.row + k * direction.row_step
+    column = start.column + k * direction.column_step
+    0 <= row < @rows.size and 0 <= column < @rows[row].size and @rows[row][column] == word[k]
+  }
 }
 
 pub type GridError =

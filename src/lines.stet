@@ -1,5 +1,7 @@
 // Reads the grid in one direction, and joins its lines into a text that can be searched.
 import ./grid { Cell, Direction, Grid }
+import ./search { occurs_at }
+import ./word_list { Word }
 
 pub const separator: Char = '\n'
 
@@ -77,4 +79,42 @@ pub fn join(grid: Grid, direction: Direction) -> Lines {
   }
 
   lines
+}
+
+// A word in the text is in the grid too, in a straight line between the cells of its first and last
+// characters.
+pub proof fn match_maps_back(lines: Lines, grid: Grid, direction: Direction, word: Word, at: Int) {
+  require lines.follows_grid(grid, direction) and occurs_at(word, lines.text, at)
+  claim lines.cells[at] is some(start)
+    and lines.cells[at + word.size - 1] is some(end)
+    and grid.spells(word, start, direction)
+    and end.is_steps_from(start, direction, word.size - 1)
+
+  prove every k in 0..word.size {
+    lines.cells[at] is some(start)
+      and lines.cells[at + k] is some(cell)
+      and cell.is_steps_from(start, direction, k)
+  } by {
+    match_runs_straight(lines, grid, direction, word, at, k)
+  }
+}
+
+proof fn match_runs_straight(
+  lines: Lines,
+  grid: Grid,
+  direction: Direction,
+  word: Word,
+  at: Int,
+  k: Int,
+) {
+  require lines.follows_grid(grid, direction)
+    and occurs_at(word, lines.text, at)
+    and 0 <= k < word.size
+  claim lines.cells[at] is some(start)
+    and lines.cells[at + k] is some(cell)
+    and cell.is_steps_from(start, direction, k)
+
+  prove lines.text[at + k] == word[k]
+
+  if k > 0 { match_runs_straight(lines, grid, direction, word, at, k - 1) }
 }
