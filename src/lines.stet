@@ -118,3 +118,60 @@ proof fn match_runs_straight(
 
   if k > 0 { match_runs_straight(lines, grid, direction, word, at, k - 1) }
 }
+
+// Joining the lines loses nothing: a word in the grid is in the text, at its start cell.
+pub proof fn hidden_word_is_in_text(grid: Grid, direction: Direction, word: Word, start: Cell) {
+  require grid.spells(word, start, direction)
+  claim {
+    lines = join(grid, direction)
+    any at in 0..lines.cells.size { lines.cells[at] == start and occurs_at(word, lines.text, at) }
+  }
+
+  joined = join(grid, direction)
+  prove word.size > 0 and grid.has(start)
+  cell_is_read(joined, grid, direction, start)
+  offset = joined.cells.find(start) else return
+  prove every k in 0..word.size {
+    offset + k < joined.text.size and joined.text[offset + k] == word[k]
+  } by {
+    text_follows_word(joined, grid, direction, word, start, offset, k)
+  }
+}
+
+// Going backwards from any cell leads to the start of its line.
+proof fn cell_is_read(lines: Lines, grid: Grid, direction: Direction, cell: Cell) {
+  require lines.follows_grid(grid, direction) and lines.is_between_lines() and grid.has(cell)
+  require every other: Cell { lines.has_start(grid, direction, other) }
+  claim lines.cells.has(cell)
+  decreases grid.height()
+    + grid.width
+    + cell.row * direction.row_step
+    + cell.column * direction.column_step
+
+  before = cell.previous(direction)
+  if grid.has(before) {
+    cell_is_read(lines, grid, direction, before)
+    at = lines.cells.find(before) else return
+    prove lines.cells[at + 1] == cell
+  }
+}
+
+proof fn text_follows_word(
+  lines: Lines,
+  grid: Grid,
+  direction: Direction,
+  word: Word,
+  start: Cell,
+  at: Int,
+  k: Int,
+) {
+  require lines.follows_grid(grid, direction) and lines.is_between_lines()
+  require grid.spells(word, start, direction) and 0 <= k < word.size
+  require 0 <= at < lines.cells.size and lines.cells[at] == start
+  claim at + k < lines.cells.size and lines.text[at + k] == word[k]
+  claim lines.cells[at + k] is some(cell) and cell.is_steps_from(start, direction, k)
+
+  if k > 0 {
+    text_follows_word(lines, grid, direction, word, start, at, k - 1)
+  }
+}
