@@ -1,0 +1,32 @@
+// Writes a review for a person to read.
+import unicode
+import ./grid { Cell }
+import ./letters
+import ./review { Review }
+
+// People count rows and columns from 1.
+fn cell_name(cell: Cell) -> Text { "r{cell.row + 1}c{cell.column + 1}" }
+
+// A large grid has millions of matches, so each line is written as it's made.
+fn write_matches<E>(review: Review, add: fn([u8]) fails E) {
+  names = review.words.map(word => letters.capitals(word))
+  var word_width = "Word".size, cell_width = "Start".size
+  for found in review.matches {
+    word_width = max(word_width, unicode.display_width(names[found.word]))
+    cell_width = max(cell_width, max(cell_name(found.start).size, cell_name(found.end).size))
+  }
+
+  add(
+    "{"Word".pad_end(word_width)}  {"Start".pad_end(cell_width)}  {"End".pad_end(cell_width)}  Direction\n"
+  )
+  for found in review.matches {
+    word = unicode.pad_end(names[found.word], word_width)
+    start = cell_name(found.start).pad_end(cell_width)
+    end = cell_name(found.end).pad_end(cell_width)
+    add("{word}  {start}  {end}  {found.direction.label}\n")
+  }
+}
+
+pub fn write<E>(review: Review, add: fn([u8]) fails E) {
+  if review.matches.is_empty() { add("No words were found.\n") } else { write_matches(review, add) }
+}
