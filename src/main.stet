@@ -9,11 +9,14 @@ import ./word_list { Entry }
 
 // Finds every word of a word list that's hidden in a grid of letters, in all eight directions.
 data Options {
-  grid: cli.File,   // the puzzle, with a row of letters on each line
-  words: cli.File,  // the dictionary, with a word on each line
+  grid: cli.File,       // the puzzle, with a row of letters on each line
+  words: cli.File,      // the dictionary, with a word on each line
+  intended: cli.File?,  // the words that were meant to be hidden; exits with 1 if any is missing
 }
 
-Options is cli.Cli { grid as "GRID", words as "WORDS" }
+Options is cli.Cli {
+  grid as "GRID", words as "WORDS", intended as "-i --intended FILE"
+}
 
 type BadInput { message: Text }
 
@@ -46,7 +49,8 @@ fn read_word_list(file: cli.File) -> List<Entry> {
 fn review_files(options: Options) -> Review {
   puzzle = read_grid(options.grid)
   dictionary = read_word_list(options.words)
-  Review(puzzle, dictionary) catch _ {
+  intended: List<Entry> = if options.intended is some(file) { read_word_list(file) } else { [] }
+  Review(puzzle, dictionary, intended) catch _ {
     fail BadInput { message: "the word list is too large to search in four gigabytes" }
   }
 }
@@ -62,5 +66,5 @@ fn main() -> u8 {
     return io.report(101, "wordsearch: the report is incomplete: {e}")
   }
 
-  0
+  if reviewed.missing.is_empty() { 0 } else { 1 }
 }

@@ -38,6 +38,40 @@ test "entries with the same letters are one word, which is shown as the grid spe
   })
 }
 
+test "marks the intended words, and lists each missing one once, as it was typed" with scenarios {
+  expected = """
+    Word  Start  End    Direction
+    COW   r1c1   r3c1   down
+    WET   r3c1   r3c3   right (intended)
+    OX    r2c1   r2c2   right (intended)
+
+    Intended words that are missing:
+      Polar bear
+      dog
+
+    """
+  with_tool(() => {
+    write_file("words", "cow\nox\ndog\nemu\n")
+    write_file("meant", "Polar bear\nOX\nwet\ndog\nDOG\n")
+    expect run_command("grid words --intended meant")
+      == CommandResult { exit_code: 1, stdout: expected }
+  })
+}
+
+test "succeeds when every intended word is there" with scenarios {
+  expected = """
+    Word  Start  End    Direction
+    COW   r1c1   r3c1   down (intended)
+
+    No intended word is missing.
+
+    """
+  with_tool(() => {
+    write_file("meant", "cow")
+    expect run_command("grid meant -i meant") == CommandResult { stdout: expected }
+  })
+}
+
 test "warns of a word list that can't be what was meant" with scenarios {
   with_tool(() => {
     stdout = "No words were found.\n"

@@ -1,4 +1,5 @@
 // Writes a review for a person to read.
+import printf
 import unicode
 import ./grid { Cell }
 import ./letters
@@ -23,10 +24,22 @@ fn write_matches<E>(review: Review, add: fn([u8]) fails E) {
     word = unicode.pad_end(names[found.word], word_width)
     start = cell_name(found.start).pad_end(cell_width)
     end = cell_name(found.end).pad_end(cell_width)
-    add("{word}  {start}  {end}  {found.direction.label}\n")
+    add("{word}  {start}  {end}  {found.direction.label}")
+    add(if review.intended.has(review.words[found.word]) { " (intended)\n" } else { "\n" })
   }
+}
+
+fn write_missing<E>(review: Review, add: fn([u8]) fails E) {
+  if review.missing.is_empty() {
+    add("\nNo intended word is missing.\n")
+    return
+  }
+
+  add("\nIntended words that are missing:\n")
+  for entry in review.missing { add("  {printf.replace_control_chars(entry.typed)}\n") }
 }
 
 pub fn write<E>(review: Review, add: fn([u8]) fails E) {
   if review.matches.is_empty() { add("No words were found.\n") } else { write_matches(review, add) }
+  if not review.intended.is_empty() { write_missing(review, add) }
 }

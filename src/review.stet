@@ -4,7 +4,12 @@ import ./solver { Match }
 import ./word_list { Entry, Word }
 
 // Each match's `word` is an index into `words`.
-pub data Review { words: List<Word>, matches: List<Match> }
+pub data Review {
+  words: List<Word>,
+  matches: List<Match>,
+  intended: Set<Word>,
+  missing: List<Entry>,
+}
 
 // Returns each word once. The longest come first, since a dictionary finds so many short ones.
 fn words_to_seek(grid: Grid, entries: [Entry]) -> List<Word> {
@@ -15,7 +20,58 @@ fn words_to_seek(grid: Grid, entries: [Entry]) -> List<Word> {
   words
 }
 
-pub fn Review.new(grid: Grid, dictionary: [Entry]) -> Review {
-  words = words_to_seek(grid, dictionary)
-  Review { words, matches: solver.solve(grid, words) }
+// Returns the first entry for each intended word that has no match.
+fn missing_entries(intended: [Entry], words: [Word], matches: [Match]) -> List<Entry> {
+  require every found in matches { found.word < words.size }
+  claim every entry in result {
+    intended.has(entry) and not matches.any(found => words[found.word] == entry.word)
+  }
+
+  claim every entry in intended {
+    result.any(listed => listed.word == entry.word)
+      or matches.any(found => words[found.word] == entry.word)
+  }
+
+  var found_words = Set<Word>()
+  for at, found in matches {
+    invariant every word in found_words { matches.any(other => words[other.word] == word) }
+    invariant every i in 0..at { found_words.has(words[matches[i].word]) }
+
+    found_words.add(words[found.word])
+  }
+
+  var missing = List<Entry>(), listed_words = Set<Word>()
+  for at, entry in intended {
+    invariant every listed in missing { intended.has(listed) and not found_words.has(listed.word) }
+    invariant every word in listed_words { missing.any(listed => listed.word == word) }
+    invariant every i in 0..at {
+      found_words.has(intended[i].word) or listed_words.has(intended[i].word)
+    }
+
+    if found_words.has(entry.word) or listed_words.has(entry.word) { continue }
+    listed_words.add(entry.word)
+    missing.push(entry)
+  }
+
+  missing
+}
+
+// The intended words are searched for too, whether or not the dictionary has them.
+pub fn Review.new(grid: Grid, dictionary: [Entry], intended: [Entry]) -> Review {
+  claim if succeeds {
+    every found in result.matches { found.is_real(grid, result.words) }
+  }
+
+  // No puzzle passes with an intended word left out: unless it's listed as missing, it's there.
+  claim if succeeds {
+    every entry in intended {
+      result.missing.any(listed => listed.word == entry.word)
+        or any found in result.matches { grid.spells(entry.word, found.start, found.direction) }
+    }
+  }
+
+  words = words_to_seek(grid, dictionary + intended)
+  matches = solver.solve(grid, words)
+  missing = missing_entries(intended, words, matches)
+  Review { words, matches, intended: Set.of(intended.map(entry => entry.word)), missing }
 }

@@ -7,7 +7,7 @@ import ./word_list { Word }
 // `word` is an index into the words that were searched for.
 pub data Match { word: Size, start: Cell, end: Cell, direction: Direction }
 
-spec fn Match.is_real(self, grid: Grid, words: [Word]) -> Bool {
+pub spec fn Match.is_real(self, grid: Grid, words: [Word]) -> Bool {
   @word < words.size
     and grid.spells(words[@word], @start, @direction)
     and @end.is_steps_from(@start, @direction, words[@word].size - 1)

@@ -1,0 +1,34 @@
+fn missing_from(rows: Str, intended: Str) -> List<Text> {
+  Review(grid.parse(rows), [], word_list.parse(intended)).missing.map(entry => entry.typed)
+}
+
+test "a word may fill the longest line of the grid, but not be longer" {
+  expect missing_from("cat", "cat\ntac\ncats") == ["cats"]
+  expect missing_from("c\na\nt", "cat\ntac\ncats") == ["cats"]
+}
+
+test "an intended word that no grid could hold is missing" {
+  expect missing_from("mp", "mp3") == ["mp3"]
+}
+
+table Letter | lower: Str | upper: Str {
+  a          | "a"        | "A"
+  e_acute    | "é"        | "E\u{301}"
+  sigma      | "ς"        | "Σ"
+}
+
+type Spelling = List<(Letter, Bool)> where 1 <= it.size <= 4
+
+fn typed(spelling: [(Letter, Bool)]) -> Text {
+  spelling.map(((letter, is_upper)) => if is_upper { letter.upper } else { letter.lower }).join("")
+}
+
+test "in any mix of case, a word is missing from a row just when it can't be read either way" (
+  row: Spelling,
+  word: Spelling,
+) {
+  plain = word.map(((letter, _)) => letter.lower).join("")
+  forwards = row.map(((letter, _)) => letter.lower)
+  is_hidden = forwards.join("").contains(plain) or forwards.reversed().join("").contains(plain)
+  expect missing_from(typed(row), typed(word)).is_empty() == is_hidden
+}
