@@ -72,6 +72,25 @@ test "succeeds when every intended word is there" with scenarios {
   })
 }
 
+test "points out an intended word that's hidden twice" with scenarios {
+  expected = """
+    Word  Start  End    Direction
+    OX    r1c1   r1c2   right (intended)
+    OX    r1c3   r1c2   left (intended)
+
+    Intended words that are hidden more than once:
+      OX, in 2 places
+
+    No intended word is missing.
+
+    """
+  with_tool(() => {
+    write_file("grid", "oxo")
+    write_file("meant", "ox")
+    expect run_command("grid words -i meant") == CommandResult { stdout: expected }
+  })
+}
+
 test "warns of a word list that can't be what was meant" with scenarios {
   with_tool(() => {
     stdout = "No words were found.\n"

@@ -29,6 +29,15 @@ fn write_matches<E>(review: Review, add: fn([u8]) fails E) {
   }
 }
 
+fn write_duplicates<E>(review: Review, add: fn([u8]) fails E) {
+  duplicates = review.duplicates()
+  if duplicates.is_empty() { return }
+  add("\nIntended words that are hidden more than once:\n")
+  for duplicate in duplicates {
+    add("  {letters.capitals(duplicate.word)}, in {duplicate.places} places\n")
+  }
+}
+
 fn write_missing<E>(review: Review, add: fn([u8]) fails E) {
   if review.missing.is_empty() {
     add("\nNo intended word is missing.\n")
@@ -41,5 +50,6 @@ fn write_missing<E>(review: Review, add: fn([u8]) fails E) {
 
 pub fn write<E>(review: Review, add: fn([u8]) fails E) {
   if review.matches.is_empty() { add("No words were found.\n") } else { write_matches(review, add) }
+  write_duplicates(review, add)
   if not review.intended.is_empty() { write_missing(review, add) }
 }
