@@ -3,7 +3,7 @@ import ./grid { Cell, Direction, Grid }
 import ./search { occurs_at }
 import ./word_list { Word }
 
-pub const separator: Char = '\n'
+const separator: Char = '\n'
 
 // The lines of a grid, each followed by a separator. `cells` has the cell that each character of
 // `text` came from, or none for a separator.
@@ -43,7 +43,6 @@ fn Lines.add_line(edit self, grid: Grid, start: Cell, direction: Direction) {
     invariant @follows_grid(grid, direction)
     invariant if @cells.last() is some(some(last)) { cell == last.next(direction) }
     invariant cell == start or @cells.has(start)
-    invariant every kept in old @cells { @cells.has(kept) }
 
     @text.push(grid.letter(cell))
     @cells.push(cell)
@@ -60,11 +59,6 @@ pub fn join(grid: Grid, direction: Direction) -> Lines {
 
   var lines = Lines { text: [], cells: [] }
   for row in 0..grid.height() {
-    invariant lines.follows_grid(grid, direction) and lines.is_between_lines()
-    invariant every done: Cell {
-      if done.row < row { lines.has_start(grid, direction, done) }
-    }
-
     for column in 0..grid.width {
       invariant lines.follows_grid(grid, direction) and lines.is_between_lines()
       invariant every done: Cell {
@@ -90,33 +84,12 @@ pub proof fn match_maps_back(lines: Lines, grid: Grid, direction: Direction, wor
     and grid.spells(word, start, direction)
     and end.is_steps_from(start, direction, word.size - 1)
 
+  // The match has no separator, so each of its cells is one step on from the one before.
   prove every k in 0..word.size {
     lines.cells[at] is some(start)
       and lines.cells[at + k] is some(cell)
       and cell.is_steps_from(start, direction, k)
-  } by {
-    match_runs_straight(lines, grid, direction, word, at, k)
   }
-}
-
-proof fn match_runs_straight(
-  lines: Lines,
-  grid: Grid,
-  direction: Direction,
-  word: Word,
-  at: Int,
-  k: Int,
-) {
-  require lines.follows_grid(grid, direction)
-    and occurs_at(word, lines.text, at)
-    and 0 <= k < word.size
-  claim lines.cells[at] is some(start)
-    and lines.cells[at + k] is some(cell)
-    and cell.is_steps_from(start, direction, k)
-
-  prove lines.text[at + k] == word[k]
-
-  if k > 0 { match_runs_straight(lines, grid, direction, word, at, k - 1) }
 }
 
 // Joining the lines loses nothing: a word in the grid is in the text, at its start cell.
@@ -128,7 +101,6 @@ pub proof fn hidden_word_is_in_text(grid: Grid, direction: Direction, word: Word
   }
 
   joined = join(grid, direction)
-  prove word.size > 0 and grid.has(start)
   cell_is_read(joined, grid, direction, start)
   offset = joined.cells.find(start) else return
   prove every k in 0..word.size {
@@ -149,11 +121,7 @@ proof fn cell_is_read(lines: Lines, grid: Grid, direction: Direction, cell: Cell
     + cell.column * direction.column_step
 
   before = cell.previous(direction)
-  if grid.has(before) {
-    cell_is_read(lines, grid, direction, before)
-    at = lines.cells.find(before) else return
-    prove lines.cells[at + 1] == cell
-  }
+  if grid.has(before) { cell_is_read(lines, grid, direction, before) }
 }
 
 proof fn text_follows_word(

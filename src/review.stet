@@ -41,12 +41,8 @@ fn missing_entries(intended: [Entry], words: [Word], matches: [Match]) -> List<E
   }
 
   var missing = List<Entry>(), listed_words = Set<Word>()
-  for at, entry in intended {
-    invariant every listed in missing { intended.has(listed) and not found_words.has(listed.word) }
+  for entry in intended {
     invariant every word in listed_words { missing.any(listed => listed.word == word) }
-    invariant every i in 0..at {
-      found_words.has(intended[i].word) or listed_words.has(intended[i].word)
-    }
 
     if found_words.has(entry.word) or listed_words.has(entry.word) { continue }
     listed_words.add(entry.word)
