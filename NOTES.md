@@ -15,3 +15,17 @@
 4. Each word, start cell and direction is reported once.
 5. An intended word is listed as missing exactly when it's nowhere in the grid.
 6. Upper and lower case make no difference to what's found.
+
+## Other rules
+- A cell holds one Unicode letter, of any alphabet. A grid with anything else is refused, including a
+  mark that doesn't combine with its letter into one character, such as a Hindi vowel sign.
+- Invisible characters, such as a byte-order mark or a soft hyphen, are ignored in every file.
+- Entries with the same letters, such as "he'll" and "hell", are one word. It's shown as its letters
+  in capitals, so that a harmless spelling can't disguise a rude one.
+- An entry with a digit, a comma or another symbol is never found. That gets a warning on standard
+  error, and so does a list with no words. Neither warning changes the exit code.
+- Words of one length are in the order of their characters' codes. A word's matches are in order of
+  row, column and then direction, clockwise from right.
+- A missing word is listed once, as it was first typed, in the order of its list.
+- An intended word is a duplicate if it's in more than one set of cells, even inside a longer word.
+  So one palindrome isn't a duplicate. Duplicates don't change the exit code.
