@@ -11,13 +11,51 @@ pub data Review {
   missing: List<Entry>,
 }
 
-// Returns each word once. The longest come first, since a dictionary finds so many short ones.
-fn words_to_seek(grid: Grid, entries: [Entry]) -> List<Word> {
-  longest_line = max(grid.height(), grid.width)
-  var words = entries.map(entry => entry.word).filter(word => word.size <= longest_line)
+// The longest words come first, since a dictionary finds so many short ones.
+spec fn is_listed_before(a: [Char], b: [Char]) -> Bool {
+  opaque
+  a.size > b.size or (a.size == b.size and a < b)
+}
+
+spec fn are_in_order(words: [Word]) -> Bool {
+  every j in 0..words.size {
+    every i in 0..j { is_listed_before(words[i], words[j]) }
+  }
+}
+
+proof fn order_is_transitive(a: Word, b: Word, c: Word) {
+  claim if is_listed_before(a, b) and is_listed_before(b, c) { is_listed_before(a, c) }
+}
+
+proof fn neighbors_give_order(words: [Word]) {
+  require every i in 1..words.size { is_listed_before(words[i - 1], words[i]) }
+  claim are_in_order(words)
+
+  if words.size > 1 {
+    last = words.size - 1
+    neighbors_give_order(words[..last])
+    prove every i in 0..last { is_listed_before(words[i], words[last]) } by {
+      order_is_transitive(words[i], words[last - 1], words[last])
+    }
+  }
+}
+
+fn in_order_once_each(take words: List<Word>) -> List<Word> {
+  claim are_in_order(result) and result.all_distinct(word => word)
+
   words.sort_by(word => (-word.size, word[..]))
+  prove every i in 1..words.size { not is_listed_before(words[i], words[i - 1]) }
   words.dedup()
+  proof neighbors_give_order(words)
   words
+}
+
+// A word that's longer than every line is left out, which keeps the search's tables small.
+fn words_to_seek(grid: Grid, entries: [Entry]) -> List<Word> {
+  claim are_in_order(result) and result.all_distinct(word => word)
+
+  longest_line = max(grid.height(), grid.width)
+  in_order_once_each(entries.map(entry => entry.word).filter(word => word.size <= longest_line))
 }
 
 // Returns the first entry for each intended word that has no match.
@@ -57,6 +95,8 @@ pub fn Review.new(grid: Grid, dictionary: [Entry], intended: [Entry]) -> Review 
   claim if succeeds {
     every found in result.matches { found.is_real(grid, result.words) }
   }
+
+  claim if succeeds { solver.has_no_repeats(result.matches, result.words) }
 
   // No puzzle passes with an intended word left out: unless it's listed as missing, it's there.
   claim if succeeds {

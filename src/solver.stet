@@ -13,6 +13,17 @@ pub spec fn Match.is_real(self, grid: Grid, words: [Word]) -> Bool {
     and @end.is_steps_from(@start, @direction, words[@word].size - 1)
 }
 
+// No two matches have the same letters, start cell and direction.
+pub spec fn has_no_repeats(matches: [Match], words: [Word]) -> Bool {
+  every i in 0..matches.size {
+    every j in 0..i {
+      words.get(matches[i].word) != words.get(matches[j].word)
+        or matches[i].start != matches[j].start
+        or matches[i].direction != matches[j].direction
+    }
+  }
+}
+
 fn matches_along(grid: Grid, searcher: Searcher, direction: Direction) -> List<Match> {
   claim every found in result { found.is_real(grid, searcher.words) }
 
@@ -33,19 +44,12 @@ fn Match.key(self) -> (Int, Int, Int, Int) { (@word, @start.row, @start.column, 
 
 // Returns the matches in order of their word, then their start cell, and then their direction.
 pub fn solve(grid: Grid, words: [Word]) -> List<Match> {
+  proved require words.all_distinct(word => word)
   claim if succeeds {
     every found in result { found.is_real(grid, words) }
   }
 
-  claim if succeeds {
-    every i in 0..result.size {
-      every j in 0..i {
-        result[i].word != result[j].word
-          or result[i].start != result[j].start
-          or result[i].direction != result[j].direction
-      }
-    }
-  }
+  claim if succeeds { has_no_repeats(result, words) }
 
   searcher = Searcher(words)
   var matches = List<Match>()
