@@ -16,6 +16,16 @@ pub table Direction | label: Str   | row_step: Int | column_step: Int {
   up_right          | "up-right"   | -1            | 1
 }
 
+// The directions are the eight ways to step to a neighboring cell, with none left out or repeated.
+claim Direction.all.size == 8
+
+claim every down in -1..=1 {
+  every across in -1..=1 {
+    (down == 0 and across == 0)
+      or any way in Direction.all { way.row_step == down and way.column_step == across }
+  }
+}
+
 pub fn Cell.next(self, direction: Direction) -> Cell {
   Cell { row: @row + direction.row_step, column: @column + direction.column_step }
 }

@@ -92,21 +92,29 @@ pub proof fn match_maps_back(lines: Lines, grid: Grid, direction: Direction, wor
   }
 }
 
-// Joining the lines loses nothing: a word in the grid is in the text, at its start cell.
-pub proof fn hidden_word_is_in_text(grid: Grid, direction: Direction, word: Word, start: Cell) {
-  require grid.spells(word, start, direction)
-  claim {
-    lines = join(grid, direction)
-    any at in 0..lines.cells.size { lines.cells[at] == start and occurs_at(word, lines.text, at) }
-  }
+pub spec fn Lines.has_word_at(self, word: [Char], start: Cell) -> Bool {
+  any at in 0..@cells.size { @cells[at] == start and occurs_at(word, @text, at) }
+}
 
-  joined = join(grid, direction)
-  cell_is_read(joined, grid, direction, start)
-  offset = joined.cells.find(start) else return
+// Joining the lines loses nothing: a word in the grid is in the text, at its start cell.
+pub proof fn hidden_word_is_in_text(
+  lines: Lines,
+  grid: Grid,
+  direction: Direction,
+  word: Word,
+  start: Cell,
+) {
+  require lines.follows_grid(grid, direction) and lines.is_between_lines()
+  require every cell: Cell { lines.has_start(grid, direction, cell) }
+  require grid.spells(word, start, direction)
+  claim lines.has_word_at(word, start)
+
+  cell_is_read(lines, grid, direction, start)
+  offset = lines.cells.find(start) else return
   prove every k in 0..word.size {
-    offset + k < joined.text.size and joined.text[offset + k] == word[k]
+    offset + k < lines.text.size and lines.text[offset + k] == word[k]
   } by {
-    text_follows_word(joined, grid, direction, word, start, offset, k)
+    text_follows_word(lines, grid, direction, word, start, offset, k)
   }
 }
 

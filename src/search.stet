@@ -58,3 +58,15 @@ pub fn Searcher.hits(self, text: [Char]) -> List<Hit> {
 
   hits
 }
+
+// Whether the search of this text finds every occurrence of every word. The library doesn't prove
+// that, so the claims that need it have it as a condition, and `solver.solve` tests it.
+pub spec fn Searcher.is_complete_on(self, text: [Char]) -> Bool {
+  if @hits(text) returns hits {
+    every index, word in @words {
+      every at in 0..text.size {
+        if occurs_at(word, text, at) { hits.any(hit => hit.word == index and hit.at == at) }
+      }
+    }
+  }
+}
