@@ -65,6 +65,13 @@ pub spec fn Grid.spells(self, word: [Char], start: Cell, direction: Direction) -
   }
 }
 
+// Whether this word can be read anywhere in the grid.
+pub spec fn Grid.hides(self, word: [Char]) -> Bool {
+  any start: Cell {
+    any direction: Direction { @spells(word, start, direction) }
+  }
+}
+
 pub type GridError =
   | empty
   | not_a_letter(line: Int, character: Char)

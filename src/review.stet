@@ -1,5 +1,5 @@
 // Works out what the setter needs to know about her puzzle.
-import ./grid { Grid }
+import ./grid { Cell, Direction, Grid }
 import ./solver { Match }
 import ./word_list { Entry, Word }
 
@@ -42,6 +42,7 @@ proof fn neighbors_give_order(words: [Word]) {
 
 fn in_order_once_each(take words: List<Word>) -> List<Word> {
   claim are_in_order(result) and result.all_distinct(word => word)
+  claim every word: Word { result.has(word) == (old words).has(word) }
 
   words.sort_by(word => (-word.size, word[..]))
   prove every i in 1..words.size { not is_listed_before(words[i], words[i - 1]) }
@@ -50,9 +51,34 @@ fn in_order_once_each(take words: List<Word>) -> List<Word> {
   words
 }
 
+proof fn hidden_word_fits(grid: Grid, word: Word) {
+  claim if grid.hides(word) { word.size <= max(grid.height(), grid.width) }
+
+  prove every start: Cell {
+    every direction: Direction {
+      if grid.spells(word, start, direction) { word.size <= max(grid.height(), grid.width) }
+    }
+  } by {
+    // Its first and last letters are both in the grid.
+    prove grid.rows[start.row][start.column] == word[0]
+    last = word.size - 1
+    row = start.row + last * direction.row_step
+    column = start.column + last * direction.column_step
+    prove grid.rows[row][column] == word[last]
+  }
+}
+
 // A word that's longer than every line is left out, which keeps the search's tables small.
 fn words_to_seek(grid: Grid, entries: [Entry]) -> List<Word> {
   claim are_in_order(result) and result.all_distinct(word => word)
+  claim every word in result { entries.any(entry => entry.word == word) }
+  claim every entry in entries { result.has(entry.word) or not grid.hides(entry.word) }
+
+  prove every entry in entries {
+    if grid.hides(entry.word) { entry.word.size <= max(grid.height(), grid.width) }
+  } by {
+    hidden_word_fits(grid, entry.word)
+  }
 
   longest_line = max(grid.height(), grid.width)
   in_order_once_each(entries.map(entry => entry.word).filter(word => word.size <= longest_line))
@@ -90,6 +116,19 @@ fn missing_entries(intended: [Entry], words: [Word], matches: [Match]) -> List<E
   missing
 }
 
+// There's a match for every place where this word can be read.
+spec fn Review.reports_all(self, grid: Grid, word: Word) -> Bool {
+  every start: Cell {
+    every direction: Direction {
+      if grid.spells(word, start, direction) {
+        any found in @matches {
+          @words.get(found.word) == word and found.start == start and found.direction == direction
+        }
+      }
+    }
+  }
+}
+
 // The intended words are searched for too, whether or not the dictionary has them.
 pub fn Review.new(grid: Grid, dictionary: [Entry], intended: [Entry]) -> Review {
   claim if succeeds {
@@ -104,6 +143,25 @@ pub fn Review.new(grid: Grid, dictionary: [Entry], intended: [Entry]) -> Review 
       result.missing.any(listed => listed.word == entry.word)
         or any found in result.matches { grid.spells(entry.word, found.start, found.direction) }
     }
+  }
+
+  // No rude word goes to print unseen: wherever a word of either list is hidden, it's reported.
+  claim if succeeds and solver.search_is_complete(grid, result.words) {
+    every entry in dictionary + intended { result.reports_all(grid, entry.word) }
+  }
+
+  // The setter is never told that a word is missing when it's there, or when she didn't intend it.
+  claim if succeeds and solver.search_is_complete(grid, result.words) {
+    every entry in result.missing { not grid.hides(entry.word) }
+  }
+
+  claim if succeeds {
+    every entry in result.missing { intended.has(entry) }
+  }
+
+  // Only words from the lists are reported.
+  claim if succeeds {
+    every word in result.words { (dictionary + intended).any(entry => entry.word == word) }
   }
 
   words = words_to_seek(grid, dictionary + intended)
