@@ -3,13 +3,18 @@ import ./grid { Cell, Direction, Grid }
 import ./solver { Match }
 import ./word_list { Entry, Word }
 
-// Each match's `word` is an index into `words`, and the matches of one word are next to each other.
-pub data Review {
-  words: List<Word>,
-  matches: List<Match>,
-  intended: Set<Word>,
-  missing: List<Entry>,
+// Each match's `word` is an index into `words`.
+pub type Review {
+  pub readonly words: List<Word>,
+  pub readonly matches: List<Match>,
+  pub readonly intended: Set<Word>,
+  pub readonly missing: List<Entry>,
 }
+  claim every found in @matches { found.word < @words.size }
+  claim @words.all_distinct(word => word) and solver.has_no_repeats(@matches, @words)
+  // The matches are in the report's order, so those of one word are next to each other.
+  claim are_in_order(@words) and solver.are_in_order(@matches)
+  claim @missing.all_distinct(entry => entry.word)
 
 // The longest words come first, since a dictionary finds so many short ones.
 spec fn is_listed_before(a: [Char], b: [Char]) -> Bool {
@@ -87,6 +92,7 @@ fn words_to_seek(grid: Grid, entries: [Entry]) -> List<Word> {
 // Returns the first entry for each intended word that has no match.
 fn missing_entries(intended: [Entry], words: [Word], matches: [Match]) -> List<Entry> {
   require every found in matches { found.word < words.size }
+  claim result.all_distinct(entry => entry.word)
   claim every entry in result {
     intended.has(entry) and not matches.any(found => words[found.word] == entry.word)
   }
@@ -106,6 +112,7 @@ fn missing_entries(intended: [Entry], words: [Word], matches: [Match]) -> List<E
 
   var missing = List<Entry>(), listed_words = Set<Word>()
   for entry in intended {
+    invariant every listed in missing { listed_words.has(listed.word) }
     invariant every word in listed_words { missing.any(listed => listed.word == word) }
 
     if found_words.has(entry.word) or listed_words.has(entry.word) { continue }
@@ -134,8 +141,6 @@ pub fn Review.new(grid: Grid, dictionary: [Entry], intended: [Entry]) -> Review 
   claim if succeeds {
     every found in result.matches { found.is_real(grid, result.words) }
   }
-
-  claim if succeeds { solver.has_no_repeats(result.matches, result.words) }
 
   // No puzzle passes with an intended word left out: unless it's listed as missing, it's there.
   claim if succeeds {

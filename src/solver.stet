@@ -24,6 +24,22 @@ pub spec fn has_no_repeats(matches: [Match], words: [Word]) -> Bool {
   }
 }
 
+// Of two matches of one word, this one is listed first: by row, then column, then direction.
+pub spec fn Match.is_placed_before(self, other: Match) -> Bool {
+  if @start.row != other.start.row { return @start.row < other.start.row }
+  if @start.column != other.start.column { return @start.column < other.start.column }
+  Int(@direction) < Int(other.direction)
+}
+
+pub spec fn are_in_order(matches: [Match]) -> Bool {
+  every j in 0..matches.size {
+    every i in 0..j {
+      matches[i].word < matches[j].word
+        or (matches[i].word == matches[j].word and matches[i].is_placed_before(matches[j]))
+    }
+  }
+}
+
 // There's a match for every place where one of the words can be read in this direction.
 pub spec fn has_all_along(
   matches: [Match],
@@ -98,7 +114,7 @@ pub fn solve(grid: Grid, words: [Word]) -> List<Match> {
     every found in result { found.is_real(grid, words) }
   }
 
-  claim if succeeds { has_no_repeats(result, words) }
+  claim if succeeds { has_no_repeats(result, words) and are_in_order(result) }
 
   // No hidden word is overlooked, in any direction, unless the text search overlooks it.
   claim if succeeds and search_is_complete(grid, words) {
