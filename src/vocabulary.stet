@@ -1,0 +1,76 @@
+// Chooses the words to search for, and the order that they are reported in.
+import ./grid { Cell, Direction, Grid }
+import ./word_list { Entry, Word }
+
+// The longest words come first, since a dictionary finds so many short ones.
+spec fn is_listed_before(a: [Char], b: [Char]) -> Bool {
+  opaque
+  a.size > b.size or (a.size == b.size and a < b)
+}
+
+pub spec fn are_in_order(words: [Word]) -> Bool {
+  every j in 0..words.size {
+    every i in 0..j { is_listed_before(words[i], words[j]) }
+  }
+}
+
+proof fn order_is_transitive(a: Word, b: Word, c: Word) {
+  claim if is_listed_before(a, b) and is_listed_before(b, c) { is_listed_before(a, c) }
+}
+
+proof fn neighbors_give_order(words: [Word]) {
+  require every i in 1..words.size { is_listed_before(words[i - 1], words[i]) }
+  claim are_in_order(words)
+
+  if words.size > 1 {
+    last = words.size - 1
+    neighbors_give_order(words[..last])
+    prove every i in 0..last { is_listed_before(words[i], words[last]) } by {
+      order_is_transitive(words[i], words[last - 1], words[last])
+    }
+  }
+}
+
+fn in_order_once_each(take words: List<Word>) -> List<Word> {
+  claim are_in_order(result) and result.all_distinct(word => word)
+  claim every word: Word { result.has(word) == (old words).has(word) }
+
+  words.sort_by(word => (-word.size, word[..]))
+  prove every i in 1..words.size { not is_listed_before(words[i], words[i - 1]) }
+  words.dedup()
+  proof neighbors_give_order(words)
+  words
+}
+
+proof fn hidden_word_fits(grid: Grid, word: Word) {
+  claim if grid.hides(word) { word.size <= max(grid.height(), grid.width) }
+
+  prove every start: Cell {
+    every direction: Direction {
+      if grid.spells(word, start, direction) { word.size <= max(grid.height(), grid.width) }
+    }
+  } by {
+    // Its first and last letters are both in the grid.
+    prove grid.rows[start.row][start.column] == word[0]
+    last = word.size - 1
+    row = start.row + last * direction.row_step
+    column = start.column + last * direction.column_step
+    prove grid.rows[row][column] == word[last]
+  }
+}
+
+// A word that's longer than every line is left out, which keeps the search's tables small.
+pub fn words_to_seek(grid: Grid, entries: [Entry]) -> List<Word> {
+  claim are_in_order(result) and result.all_distinct(word => word)
+  claim every word in result { entries.any(entry => entry.word == word) }
+  claim every entry in entries { result.has(entry.word) or not grid.hides(entry.word) }
+
+  prove every entry in entries {
+    if grid.hides(entry.word) { entry.word.size <= max(grid.height(), grid.width) }
+  } by {
+    hidden_word_fits(grid, entry.word)
+  }
+
+  longest_line = max(grid.height(), grid.width)
+  in_order_once_each(entries.map(entry => entry.word).filter(word => word.size <= longest_line))
+}
