@@ -1,6 +1,7 @@
 // Writes a review for a person to read.
 import printf
 import unicode
+import ./duplicates
 import ./grid { Cell }
 import ./letters
 import ./review { Review }
@@ -30,10 +31,10 @@ fn write_matches<E>(review: Review, add: fn([u8]) fails E) {
 }
 
 fn write_duplicates<E>(review: Review, add: fn([u8]) fails E) {
-  duplicates = review.duplicates()
-  if duplicates.is_empty() { return }
+  repeated = duplicates.find(review)
+  if repeated.is_empty() { return }
   add("\nIntended words that are hidden more than once:\n")
-  for duplicate in duplicates {
+  for duplicate in repeated {
     add("  {letters.capitals(duplicate.word)}, in {duplicate.places} places\n")
   }
 }

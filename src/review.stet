@@ -92,6 +92,12 @@ pub fn Review.new(grid: Grid, dictionary: [Entry], intended: [Entry]) -> Review 
     every entry in result.missing { intended.has(entry) }
   }
 
+  claim if succeeds {
+    every word: Word {
+      result.intended.has(word) == intended.any(entry => entry.word == word)
+    }
+  }
+
   // Only words from the lists are reported.
   claim if succeeds {
     every word in result.words { (dictionary + intended).any(entry => entry.word == word) }
@@ -101,31 +107,4 @@ pub fn Review.new(grid: Grid, dictionary: [Entry], intended: [Entry]) -> Review 
   matches = solver.solve(grid, words)
   missing = missing_entries(intended, words, matches)
   Review { words, matches, intended: Set.of(intended.map(entry => entry.word)), missing }
-}
-
-// An intended word that someone doing the puzzle could circle in more than one place.
-pub data Duplicate { word: Word, places: Int }
-
-// A palindrome or a single letter is read from the same cells in several directions, but that's
-// still one place.
-fn count_places(matches: [Match]) -> Int {
-  places = matches.map(found => {
-    start = (found.start.row, found.start.column)
-    end = (found.end.row, found.end.column)
-    if start <= end { (start, end) } else { (end, start) }
-  })
-
-  Set.of(places).size
-}
-
-pub fn Review.duplicates(self) -> List<Duplicate> {
-  var duplicates = List<Duplicate>()
-  for same_word in @matches.chunks_by(found => found.word) {
-    word = @words[same_word[0].word]
-    if not @intended.has(word) { continue }
-    places = count_places(same_word)
-    if places > 1 { duplicates.push(Duplicate { word, places }) }
-  }
-
-  duplicates
 }

@@ -1,5 +1,3 @@
-import ./letters
-
 fn missing_from(rows: Str, intended: Str) -> List<Text> {
   Review(grid.parse(rows), [], word_list.parse(intended)).missing.map(entry => entry.typed)
 }
@@ -11,20 +9,6 @@ test "a word may fill the longest line of the grid, but not be longer" {
 
 test "an intended word that no grid could hold is missing" {
   expect missing_from("mp", "mp3") == ["mp3"]
-}
-
-fn duplicates_in(rows: Str, dictionary: Str, intended: Str) -> List<Text> {
-  review = Review(grid.parse(rows), word_list.parse(dictionary), word_list.parse(intended))
-  review.duplicates().map(duplicate => "{letters.capitals(duplicate.word)} {duplicate.places}")
-}
-
-test "only an intended word is a duplicate, even if its places share a cell" {
-  expect duplicates_in("cat\naax\ntxt", "at", "cat\nCAT\ndog") == ["CAT 3"]
-}
-
-test "a palindrome or a single letter in one place isn't a duplicate" {
-  expect duplicates_in("eye", "", "eye\ny") == []
-  expect duplicates_in("eyeye", "", "eye\ny") == ["EYE 2", "Y 2"]
 }
 
 table Letter | lower: Str | upper: Str {

@@ -1,0 +1,149 @@
+// Finds the intended words that someone doing the puzzle could circle in more than one place.
+import ./review { Review }
+import ./solver { Match }
+import ./word_list { Word }
+
+pub data Duplicate { word: Word, places: Int }
+
+// A palindrome or a single letter is read from the same cells in several directions, but that's
+// still one place.
+spec fn have_same_cells(a: Match, b: Match) -> Bool {
+  (a.start == b.start and a.end == b.end) or (a.start == b.end and a.end == b.start)
+}
+
+// Counts the matches that aren't in the same cells as an earlier one.
+spec fn place_count(matches: [Match]) -> Int {
+  last = matches.last() else return 0
+  earlier = matches[..matches.size - 1]
+  place_count(earlier) + if earlier.any(other => have_same_cells(other, last)) { 0 } else { 1 }
+}
+
+spec fn places_of(review: Review, index: Int) -> Int {
+  place_count(review.matches.filter(found => found.word == index))
+}
+
+fn place(found: Match) -> ((Int, Int), (Int, Int)) {
+  start = (found.start.row, found.start.column)
+  end = (found.end.row, found.end.column)
+  if start <= end { (start, end) } else { (end, start) }
+}
+
+fn count_places(matches: [Match]) -> Int {
+  claim result == place_count(matches)
+
+  var places = Set<((Int, Int), (Int, Int))>()
+  for at, found in matches {
+    invariant places.size == place_count(matches[..at])
+    invariant every other: Match {
+      places.has(place(other)) == matches[..at].any(seen => have_same_cells(seen, other))
+    }
+
+    places.add(place(found))
+  }
+
+  places.size
+}
+
+spec fn is_grouped(matches: [Match]) -> Bool {
+  every j in 0..matches.size {
+    every i in 0..j { matches[i].word <= matches[j].word }
+  }
+}
+
+proof fn runs_are_words(matches: [Match]) {
+  require is_grouped(matches)
+
+  spec runs = matches.chunks_by(found => found.word)
+  claim every run in runs { run == matches.filter(found => found.word == run[0].word) }
+  claim every found in matches { runs.any(run => run[0].word == found.word) }
+  claim every run in runs { matches.has(run[0]) }
+  claim runs.all_distinct(run => run[0].word)
+
+  if matches.size > 0 {
+    size = runs[0].size
+    first = matches[..size]
+    rest = matches[size..]
+    word = matches[0].word
+    prove identical(runs, [first] + rest.chunks_by(found => found.word))
+    prove every found in first { found.word == word }
+    prove every found in rest { found.word > word }
+    runs_are_words(rest)
+    prove identical(matches, first + rest)
+    prove first == matches.filter(found => found.word == word) by {
+      filter_join(first, rest, found => found.word == word)
+      filter_all(first, found => found.word == word)
+      filter_none(rest, found => found.word == word)
+    }
+
+    prove every run in rest.chunks_by(found => found.word) {
+      run == matches.filter(found => found.word == run[0].word)
+    } by {
+      filter_join(first, rest, found => found.word == run[0].word)
+      filter_none(first, found => found.word == run[0].word)
+    }
+  }
+}
+
+pub fn find(review: Review) -> List<Duplicate> {
+  // Each is an intended word that has several places, and its count is exact.
+  claim every duplicate in result {
+    review.intended.has(duplicate.word)
+      and duplicate.places > 1
+      and any index, word in review.words {
+        word == duplicate.word and duplicate.places == places_of(review, index)
+      }
+  }
+
+  // No puzzle with two answers passes: an intended word in two sets of cells is always listed.
+  claim every a in review.matches {
+    every b in review.matches {
+      if a.word == b.word
+          and review.intended.has(review.words[a.word])
+          and not have_same_cells(a, b) {
+        result.any(duplicate => duplicate.word == review.words[a.word])
+      }
+    }
+  }
+
+  proof runs_are_words(review.matches)
+  var duplicates = List<Duplicate>()
+  runs = review.matches.chunks_by(found => found.word)
+  for at, same_word in runs {
+    invariant every duplicate in duplicates {
+      review.intended.has(duplicate.word)
+        and duplicate.places > 1
+        and any index, word in review.words {
+          word == duplicate.word and duplicate.places == places_of(review, index)
+        }
+    }
+
+    invariant every i in 0..at {
+      if review.intended.has(review.words[runs[i][0].word])
+          and places_of(review, runs[i][0].word) > 1 {
+        duplicates.any(duplicate => duplicate.word == review.words[runs[i][0].word])
+      }
+    }
+
+    word = review.words[same_word[0].word]
+    if not review.intended.has(word) { continue }
+    places = count_places(same_word)
+    if places > 1 { duplicates.push(Duplicate { word, places }) }
+  }
+
+  prove every a in review.matches {
+    every b in review.matches {
+      if a.word == b.word and not have_same_cells(a, b) { places_of(review, a.word) > 1 }
+    }
+  } by {
+    two_places_are_counted(review.matches.filter(found => found.word == a.word))
+  }
+
+  duplicates
+}
+
+proof fn two_places_are_counted(matches: [Match]) {
+  claim place_count(matches) >= min(matches.size, 1)
+  claim (place_count(matches) <= 1) == every found in matches { have_same_cells(found, matches[0]) }
+
+  if matches.size > 0 { two_places_are_counted(matches[..matches.size - 1]) }
+}
