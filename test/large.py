@@ -17,7 +17,9 @@ rng = random.Random(1)
 grid = ["".join(rng.choices(LETTERS, k=WIDTH)) for _ in range(HEIGHT)]
 whole_lines = [grid[-1][::-1], "".join(row[-1] for row in grid)]
 wrapped = grid[0][-10:] + grid[1][:10]
-intended = whole_lines + [wrapped]
+# The short ones are each hidden in many places, and two of them read both ways.
+repeated = ["ABA", "AÄ", "Ж"]
+intended = whole_lines + [wrapped] + repeated
 words = set()
 while len(words) < 100_000:
     words.add("".join(rng.choices(LETTERS, k=rng.randint(3, 15))))
@@ -25,6 +27,7 @@ while len(words) < 100_000:
 sought = words | set(intended)
 prefixes = {word[:size] for word in sought for size in range(len(word))}
 expected = []
+places = {word: set() for word in repeated}
 for row in range(HEIGHT):
     for column in range(WIDTH):
         for direction, (down, across) in STEPS.items():
@@ -34,7 +37,12 @@ for row in range(HEIGHT):
                 if word in sought:
                     line = [word, f"r{row + 1}c{column + 1}", f"r{r + 1}c{c + 1}", direction]
                     expected.append(line + ["(intended)"] * (word in intended))
+                if word in places:
+                    places[word].add(frozenset([(row, column), (r, c)]))
                 r, c = r + down, c + across
+
+# The sort is stable, so each word's matches stay in order of row, column and direction.
+expected.sort(key=lambda line: (-len(line[0]), line[0].lower()))
 
 Path("grid").write_text("\n".join(grid), encoding="utf-8")
 Path("words").write_text("\n".join(sorted(words)).lower(), encoding="utf-8")
@@ -43,8 +51,12 @@ command = [os.environ["PROGRAM"], "grid", "words", "--intended", "intended"]
 run = subprocess.run(command, capture_output=True, encoding="utf-8", timeout=60)
 assert (run.returncode, run.stderr) == (1, ""), (run.returncode, run.stderr)
 
-table, missing = run.stdout.split("\n\n")
+table, duplicates, missing = run.stdout.split("\n\n")
 found = [line.split() for line in table.splitlines()[1:]]
 assert len(expected) > 10_000
 assert sorted(found) == sorted(expected), f"{len(found)} matches, expected {len(expected)}"
+assert found == expected, "the matches are out of order"
+assert duplicates.splitlines() == ["Intended words that are hidden more than once:"] + [
+    f"  {word}, in {len(places[word])} places" for word in repeated
+], duplicates
 assert missing == f"Intended words that are missing:\n  {wrapped}\n", missing
