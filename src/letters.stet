@@ -9,9 +9,15 @@ pub fn split_lines(text: Str) -> List<Text> {
 // Returns the visible characters of a line, in a form that's the same for upper and lower case, and
 // for an accented letter that was typed as one character or as two.
 pub fn fold(line: Str) -> List<Char> {
+  // An invisible character would keep a letter from combining with its accent, so those go first.
+  var visible = ""
+  for c in line.chars {
+    if not unicode.is_default_ignorable(c) { visible.push_char(c) }
+  }
+
   // Some letters, such as ǰ, only have a one-character form in lower case, so compose again.
-  folded = unicode.nfc(unicode.fold_simple(unicode.nfc(line)))
-  folded.char_list().filter(c => not c.is_space() and not unicode.is_default_ignorable(c))
+  folded = unicode.nfc(unicode.fold_simple(unicode.nfc(visible)))
+  folded.char_list().filter(c => not c.is_space())
 }
 
 pub fn capitals(letters: [Char]) -> Text {

@@ -1,0 +1,30 @@
+// No character above this has a case.
+const last_cased = 0x1ffff
+
+// NOTES.md asks whether the Turkish ı and İ should be paired with I and i. For now they aren't.
+test "every character folds as its capital and its small letter do, apart from the Turkish pair" {
+  var unpaired = "", cased = 0
+  for code in 0..=last_cased {
+    c = Char.of(u32(code)) else continue
+    upper = unicode.upper_char(c)
+    lower = unicode.lower_char(c)
+    if upper == c and lower == c { continue }
+    cased += 1
+    folded = fold("{c}")
+    if fold("{upper}") != folded or fold("{lower}") != folded { unpaired.push_char(c) }
+    expect fold(unicode.nfd("{c}")) == folded
+  }
+
+  expect unpaired == "İı"
+  expect cased > 2_800
+}
+
+test "an invisible character makes no difference, wherever it's typed" {
+  var typed = "CAFE\u{301}J\u{30c}\u{1112}\u{1161}\u{11ab}".char_list()
+  typed.insert(each(0..=typed.size), each('\u{ad}', '\u{200b}', '\u{34f}', '\u{feff}'))
+  expect fold(typed.map(c => "{c}").join("")) == "caféǰ한".char_list()
+}
+
+test "a space keeps the cells on each side of it apart" {
+  expect fold("\u{1112} \u{1161}") == ['\u{1112}', '\u{1161}']
+}
