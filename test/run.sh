@@ -31,5 +31,11 @@ diff expected out
 expect_exit 2 "$PROGRAM" grid absent
 expect_text err 'no such file or folder'
 
+# A report that couldn't be written mustn't pass for an all-clear.
+if [ -w /dev/full ]; then
+  expect_exit 101 sh -c '"$PROGRAM" grid words > /dev/full'
+  expect_text err 'the report is incomplete'
+fi
+
 expect_exit 0 "$PROGRAM" --help
 expect_text out usage
