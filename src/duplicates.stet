@@ -33,6 +33,7 @@ fn count_places(matches: [Match]) -> Int {
 
   var places = Set<((Int, Int), (Int, Int))>()
   for at, found in matches {
+    // The set has one item for each place so far, whichever end it was read from.
     invariant places.size == place_count(matches[..at])
     invariant every other: Match {
       places.has(place(other)) == matches[..at].any(seen => have_same_cells(seen, other))
@@ -50,6 +51,7 @@ spec fn is_grouped(matches: [Match]) -> Bool {
   }
 }
 
+// When matches are in order of their words, each run of them is all the matches of one word.
 proof fn runs_are_words(matches: [Match]) {
   require is_grouped(matches)
 
@@ -65,12 +67,9 @@ proof fn runs_are_words(matches: [Match]) {
     rest = matches[size..]
     word = matches[0].word
     prove identical(runs, [first] + rest.chunks_by(found => found.word))
-    prove every found in first { found.word == word }
     prove every found in rest { found.word > word }
     runs_are_words(rest)
-    prove identical(matches, first + rest)
     prove first == matches.filter(found => found.word == word) by {
-      filter_join(first, rest, found => found.word == word)
       filter_all(first, found => found.word == word)
       filter_none(rest, found => found.word == word)
     }
@@ -78,7 +77,6 @@ proof fn runs_are_words(matches: [Match]) {
     prove every run in rest.chunks_by(found => found.word) {
       run == matches.filter(found => found.word == run[0].word)
     } by {
-      filter_join(first, rest, found => found.word == run[0].word)
       filter_none(first, found => found.word == run[0].word)
     }
   }

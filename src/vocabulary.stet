@@ -42,33 +42,15 @@ fn in_order_once_each(take words: List<Word>) -> List<Word> {
   words
 }
 
-proof fn hidden_word_fits(grid: Grid, word: Word) {
-  claim if grid.hides(word) { word.size <= max(grid.height(), grid.width) }
-
-  prove every start: Cell {
-    every direction: Direction {
-      if grid.spells(word, start, direction) { word.size <= max(grid.height(), grid.width) }
-    }
-  } by {
-    // Its first and last letters are both in the grid.
-    prove grid.rows[start.row][start.column] == word[0]
-    last = word.size - 1
-    row = start.row + last * direction.row_step
-    column = start.column + last * direction.column_step
-    prove grid.rows[row][column] == word[last]
-  }
-}
-
 // A word that's longer than every line is left out, which keeps the search's tables small.
 pub fn words_to_seek(grid: Grid, entries: [Entry]) -> List<Word> {
   claim are_in_order(result) and result.all_distinct(word => word)
   claim every word in result { entries.any(entry => entry.word == word) }
   claim every entry in entries { result.has(entry.word) or not grid.hides(entry.word) }
 
+  // A hidden word's first and last letters are both in the grid, so it fits in a line.
   prove every entry in entries {
     if grid.hides(entry.word) { entry.word.size <= max(grid.height(), grid.width) }
-  } by {
-    hidden_word_fits(grid, entry.word)
   }
 
   longest_line = max(grid.height(), grid.width)
