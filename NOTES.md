@@ -5,7 +5,8 @@
   start cell and direction is to be reported once. For the same reason, a palindrome is reported
   from each of its ends.
 - **Does ignoring case depend on the language?** For now it follows Unicode's default pairs, one
-  letter for one letter. So ß doesn't match SS, and I matches i but not the Turkish ı.
+  letter for one letter. So ß doesn't match SS, and I matches i but not the Turkish ı. Both i and ı
+  are shown as I, so two such words can look alike in the report.
 
 ## Rules that must always hold
 1. A reported word's letters are exactly the grid's letters from its start cell to its end cell, in
@@ -24,8 +25,8 @@
   in capitals, so that a harmless spelling can't disguise a rude one.
 - An entry with a digit, a comma or another symbol is never found. That gets a warning on standard
   error, and so does a list with no words. Neither warning changes the exit code.
-- Words of one length are in the order of their characters' codes. A word's matches are in order of
-  row, column and then direction, clockwise from right.
+- Words of one length are in the order of their characters' codes, once their case is folded. A
+  word's matches are in order of row, column and then direction, clockwise from right.
 - A missing word is listed once, as it was first typed, in the order of its list.
 - An intended word is a duplicate if it's in more than one set of cells, even inside a longer word.
   So one palindrome isn't a duplicate. Duplicates don't change the exit code.

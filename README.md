@@ -38,18 +38,38 @@ A printed puzzle and 100,000 words take about a quarter of a second.
 
 ## How far it can be trusted
 
-**Checked on every run.** The grid's lines are joined into a text for each direction, and searched.
-The program stops, and prints no report, if the search gives a word that isn't at that place in the
-text, or gives the same word, start cell and direction twice.
+The grid's lines are joined into a text for each direction, and a library searches those texts. The
+library doesn't prove this kind of search. So what it finds is checked on every run, and that it
+finds everything is only tested. The proofs start from the grid and the words as they were read, and
+stop before the report is printed.
 
-**Proved,** for the grid and the words as they were read, and relying on those checks:
-- A match maps back to the right cells. The word's letters are exactly the grid's, in a straight line
+**Checked on every run.** The program stops, and prints no report, if:
+- The search gives a word that isn't at that place in the text.
+- A word has the same start cell and direction twice, or its matches aren't in order of row, column
+  and direction.
+
+**Proved,** relying on those checks:
+- A match's word is from one of your lists. Its letters are exactly the grid's, in a straight line
   from the start cell to the end cell, in the match's direction. So none wraps to another line.
-- Joining the lines loses nothing: a word that's in the grid is in the text for its direction.
-- An intended word that isn't listed as missing really is in the grid.
+- A word is searched for once, however often it's listed. So no two matches have the same letters,
+  start cell and direction.
+- The longest words come first, and words of one length are in the order of their characters' codes.
+- An intended word that isn't listed as missing really is in the grid. Only intended words are listed
+  as missing, and none twice.
+- An intended word is a duplicate exactly when its matches are in more than one set of cells, and its
+  count of places is the number of those sets.
+
+**Proved, provided that the search overlooks nothing in the eight texts:**
+- Wherever a word of either list is hidden, in any of the eight directions, it has a match.
+- A word that's listed as missing is nowhere in the grid.
 
 **Only tested:**
-- That no hidden word is overlooked, and so that a word listed as missing really is missing. The
-  results are compared with a plain walk of the grid, on generated puzzles and with 100,000 words.
-- Reading the files, ignoring case, merging repeated entries, counting duplicates and printing the
-  report, including its names for cells and directions.
+- That the search overlooks nothing in a text, including the step from the library's byte offsets to
+  characters. That's checked against every word at every offset, on generated texts and puzzles.
+- That good input gets a report, and isn't refused or stopped by a check.
+- Reading the files, and ignoring case, which is tried for every character that has a case.
+- The order and spelling of the missing words, that a duplicate is listed once, the exit codes, and
+  printing the report, including its names for cells and directions.
+
+Whole reports are compared with a plain walk of the grid, on generated puzzles and with 100,000
+words. The refusal of a word list that's too large for the library's four gigabytes has no test.
