@@ -20,6 +20,8 @@
 ## Other rules
 - A cell holds one Unicode letter, of any alphabet. A grid with anything else is refused, including a
   mark that doesn't combine with its letter into one character, such as a Hindi vowel sign.
+- A line ends at LF, CR, CR LF, a vertical tab, a form feed, U+0085, U+2028 or U+2029. The line
+  numbers in messages count all of those.
 - Invisible characters, such as a byte-order mark or a soft hyphen, are ignored in every file.
 - Entries with the same letters, such as "he'll" and "hell", are one word. It's shown as its letters
   in capitals, so that a harmless spelling can't disguise a rude one.

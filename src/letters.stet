@@ -1,9 +1,15 @@
 // How typed text becomes letters. The grid and the word lists share this, so that they agree.
 import unicode
 
-// Splits a file at LF, CR LF or a lone CR.
+// Word processors use some of the rarer ones, which would otherwise be dropped as spaces.
+fn is_line_end(c: Char) -> Bool {
+  c is '\n' | '\r' | '\u{b}' | '\u{c}' | '\u{85}' | '\u{2028}' | '\u{2029}'
+}
+
+// Splits a file at each of Unicode's line ends. CR LF counts as one.
 pub fn split_lines(text: Str) -> List<Text> {
-  text.replace("\r\n", "\n").replace("\r", "\n").lines().map(line => copy line)
+  unicode.split_where(text.trim_prefix("\u{feff}").replace("\r\n", "\n"), is_line_end)
+    .map(line => copy line)
 }
 
 // Returns the visible characters of a line, in a form that's the same for upper and lower case, and
@@ -27,6 +33,7 @@ pub fn capitals(letters: [Char]) -> Text {
 }
 
 expect split_lines("a\nb\r\n\r\nc\rd") == ["a", "b", "", "c", "d"]
+expect split_lines("\u{feff}a\u{2028}b") == ["a", "b"]
 expect fold("\u{feff}C a\tT\u{a0}\u{200b}") == "cat".char_list()
 expect fold("CAFE\u{301}") == fold("café") and fold("café") != fold("cafe")
 expect fold("ΟΔΟΣ") == fold("οδος")

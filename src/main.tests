@@ -94,14 +94,19 @@ test "points out an intended word that's hidden twice" with scenarios {
 // A word processor ends a line with one of these after Shift-Enter.
 test "rows and words on lines of their own aren't run together" with scenarios {
   line_end = each("\u{b}", "\u{2028}")
+  expected = """
+    Word  Start  End    Direction
+    OX    r2c2   r2c3   right
+    OX    r2c2   r1c1   up-left
+
+    """
   with_tool(() => {
     write_file("grid", "xca{line_end}tox")
     write_file("words", "cat\n")
     expect run_command("grid words") == CommandResult { stdout: "No words were found.\n" }
 
     write_file("words", "cat{line_end}ox")
-    expect run_command("grid words")
-      == CommandResult { stdout: "Word  Start  End    Direction\nOX    r2c2   r2c3   right\n" }
+    expect run_command("grid words") == CommandResult { stdout: expected }
   })
 }
 
