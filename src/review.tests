@@ -51,3 +51,9 @@ test "in any mix of case, a word is missing from a row just when it can't be rea
   is_hidden = forwards.join("").contains(plain) or forwards.reversed().join("").contains(plain)
   expect missing_from(typed(row), typed(word)).is_empty() == is_hidden
 }
+
+// These are Hindi's qa and Yiddish's pasekh alef, which Unicode's normal form splits in two.
+test "a letter with a dot or a point is one cell, whether it's typed as one character or two" {
+  rows = each("\u{958}\u{fb2e}", "\u{915}\u{93c}\u{5d0}\u{5b7}")
+  expect missing_from(rows, "\u{958}\u{fb2e}\n\u{5d0}\u{5b7}\u{915}\u{93c}\n\u{915}") == ["\u{915}"]
+}
