@@ -20,6 +20,21 @@ test "any text is a rectangle of letters, or is refused" (text: Text) {
   expect grid.rows.all(row => row.size == grid.width and row.all(c => unicode.is_letter(c)))
 }
 
+test "every visible letter is one cell, and the same one when it's typed in parts" {
+  set_time_limit(120s)
+  var misread = List<Text>(), letter_count = 0
+  for code in 0..=0x10ffff {
+    c = Char.of(u32(code)) else continue
+    if not unicode.is_letter(c) or unicode.is_default_ignorable(c) { continue }
+    letter_count += 1
+    rows = parse("{c}\n{unicode.nfd("{c}")}").rows catch _ { List<List<Char>>() }
+    if rows.size != 2 or rows[0].size != 1 or rows[0] != rows[1] { misread.push(code.hex(4)) }
+  }
+
+  expect misread == []
+  expect letter_count > 140_000
+}
+
 test "the eight directions lead to the eight cells around a cell" {
   middle = Cell { row: 1, column: 1 }
   grid = parse("abc\ndef\nghi")
