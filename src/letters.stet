@@ -12,6 +12,37 @@ pub fn split_lines(text: Str) -> List<Text> {
     .map(line => copy line)
 }
 
+// NFC splits a few letters of the Indic, Tibetan and Hebrew scripts into a letter and its marks.
+// This finds each of them by those parts. Unicode has none above U+FFFF.
+const split_letters: Map<Text, Char> = find_split_letters()
+
+fn find_split_letters() -> Map<Text, Char> {
+  var by_parts = Map<Text, Char>()
+  for code in 0..=0xffff {
+    c = Char.of(u32(code)) else continue
+    parts = unicode.nfc("{c}")
+    if unicode.is_letter(c) and parts.char_count() > 1 { by_parts[parts] = c }
+  }
+
+  by_parts
+}
+
+// Joins each letter with its marks, wherever Unicode has one character for them.
+fn compose(text: Str) -> List<Char> {
+  var composed = List<Char>()
+  for c in unicode.nfc(text).chars {
+    if unicode.category(c) is :nonspacing_mark
+        and composed.last() is some(last)
+        and split_letters.get(unicode.nfc("{last}{c}")) is some(letter) {
+      composed[composed.size - 1] = letter
+    } else {
+      composed.push(c)
+    }
+  }
+
+  composed
+}
+
 // Returns the visible characters of a line, in a form that's the same for upper and lower case, and
 // for an accented letter that was typed as one character or as two.
 pub fn fold(line: Str) -> List<Char> {
@@ -22,8 +53,7 @@ pub fn fold(line: Str) -> List<Char> {
   }
 
   // Some letters, such as ǰ, only have a one-character form in lower case, so compose again.
-  folded = unicode.nfc(unicode.fold_simple(unicode.nfc(visible)))
-  folded.char_list().filter(c => not c.is_space())
+  compose(unicode.fold_simple(unicode.nfc(visible))).filter(c => not c.is_space())
 }
 
 pub fn capitals(letters: [Char]) -> Text {
