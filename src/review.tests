@@ -57,3 +57,13 @@ test "a letter with a dot or a point is one cell, whether it's typed as one char
   rows = each("\u{958}\u{fb2e}", "\u{915}\u{93c}\u{5d0}\u{5b7}")
   expect missing_from(rows, "\u{958}\u{fb2e}\n\u{5d0}\u{5b7}\u{915}\u{93c}\n\u{915}") == ["\u{915}"]
 }
+
+// Unicode has one character for the small ᾴ and for the capital İ, but none for their other cases.
+test "a word is found when its other case has to be typed in parts" {
+  expect missing_from("\u{1fb4}δω", "Ά\u{345}ΔΩ") == []
+  expect missing_from("İZ", "i\u{307}z") == []
+}
+
+test "an iota under a letter isn't a cell of its own" {
+  expect missing_from("Ά\u{345}ΔΩ", "ιδω") == ["ιδω"]
+}
