@@ -43,6 +43,19 @@ fn compose(text: Str) -> List<Char> {
   composed
 }
 
+// Unicode would fold this mark to a whole iota, which would take a cell of its own.
+const iota_below: Char = '\u{345}'
+
+fn fold_case(text: Str) -> Text {
+  var folded = ""
+  for c in text.chars {
+    folded.push_char(if c == iota_below { c } else { unicode.fold_char(c) })
+  }
+
+  // İ doesn't fold, since its small form takes two characters. So that form becomes İ.
+  folded.replace("i\u{307}", "İ")
+}
+
 // Returns the visible characters of a line, in a form that's the same for upper and lower case, and
 // for an accented letter that was typed as one character or as two.
 pub fn fold(line: Str) -> List<Char> {
@@ -53,7 +66,7 @@ pub fn fold(line: Str) -> List<Char> {
   }
 
   // Some letters, such as ǰ, only have a one-character form in lower case, so compose again.
-  compose(unicode.fold_simple(unicode.nfc(visible))).filter(c => not c.is_space())
+  compose(fold_case(unicode.nfc(visible))).filter(c => not c.is_space())
 }
 
 pub fn capitals(letters: [Char]) -> Text {

@@ -2,7 +2,9 @@
 const last_cased = 0x1ffff
 
 // NOTES.md asks whether the Turkish ı and İ should be paired with I and i. For now they aren't.
-test "every character folds as its capital and its small letter do, apart from the Turkish pair" {
+// The iota that's written under a letter is a mark, though Unicode gives it a letter as its
+// capital.
+test "every character folds as its capital and its small letter do, apart from three" {
   var unpaired = "", cased = 0
   for code in 0..=last_cased {
     c = Char.of(u32(code)) else continue
@@ -15,7 +17,7 @@ test "every character folds as its capital and its small letter do, apart from t
     expect fold(unicode.nfd("{c}")) == folded
   }
 
-  expect unpaired == "İı"
+  expect unpaired == "İı\u{345}"
   expect cased > 2_800
 }
 
