@@ -139,6 +139,16 @@ test "refuses input that it can't read, and says where" with scenarios {
   })
 }
 
+test "a second list of intended words is refused, so that the first isn't passed over"
+    with scenarios {
+  with_tool(() => {
+    write_file("absent_ones", "emu")
+    write_file("present_ones", "cow")
+    expect run_command("grid words -i absent_ones --intended present_ones")
+      == refusal("--intended was given twice (see --help)")
+  })
+}
+
 test "a reader that goes away ends the tool with 141" with scenarios {
   with_tool(() => {
     process = start_command("grid words")
