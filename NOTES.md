@@ -29,6 +29,7 @@
   error, and so does a list with no words. Neither warning changes the exit code.
 - Words of one length are in the order of their characters' codes, once their case is folded. A
   word's matches are in order of row, column and then direction, clockwise from right.
+- `--intended` takes one list. Giving it twice is refused.
 - A missing word is listed once, as it was first typed, in the order of its list.
 - An intended word is a duplicate if it's in more than one set of cells, even inside a longer word.
   So one palindrome isn't a duplicate. Duplicates don't change the exit code.

@@ -56,7 +56,7 @@ fn review_files(options: Options) -> Review {
 }
 
 fn main() -> u8 {
-  options = cli.read<Options>("wordsearch") catch e { return cli.report(e) }
+  options = cli.read<Options>("wordsearch", reject_repeats: true) catch e { return cli.report(e) }
   reviewed = review_files(options) catch e {
     complain(e.message)
     return 2
