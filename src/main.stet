@@ -5,6 +5,7 @@ import system
 import ./grid { Grid }
 import ./report
 import ./review { Review }
+import ./search { TooManyWords }
 import ./word_list { Entry }
 
 // Finds every word of a word list that's hidden in a grid of letters, in all eight directions.
@@ -50,7 +51,7 @@ fn review_files(options: Options) -> Review {
   puzzle = read_grid(options.grid)
   dictionary = read_word_list(options.words)
   intended: List<Entry> = if options.intended is some(file) { read_word_list(file) } else { [] }
-  Review(puzzle, dictionary, intended) catch _ {
+  Review(puzzle, dictionary, intended) catch TooManyWords {} {
     fail BadInput { message: "the word list is too large to search in four gigabytes" }
   }
 }
