@@ -5,8 +5,17 @@
   start cell and direction is to be reported once. For the same reason, a palindrome is reported
   from each of its ends.
 - **Does ignoring case depend on the language?** For now it follows Unicode's default pairs, one
-  letter for one letter. So ß doesn't match SS, and I matches i but not the Turkish ı. Both i and ı
-  are shown as I, so two such words can look alike in the report.
+  letter for one letter. So a word can be overlooked, with no warning, in a grid of capitals: German
+  "Straße" in STRASSE, Turkish "sık" in SIK and "ip" in İP, and Greek "οδός" in ΟΔΟΣ. So can a word
+  with a ligature, such as "ﬁsh". Both i and ı are shown as I, so two words can look alike in the
+  report. Looser pairs would find those words, but would also confuse words that differ.
+- **Should a tab or a space separate words?** For now both are ignored, so that "polar bear" is one
+  word. So a list with several words or columns on a line finds nothing, with no warning. A tab could
+  start a new word, or get a warning.
+- **Is ʼ (U+02BC) an apostrophe or a letter?** For now it's a letter, as Unicode has it, so it takes a
+  cell and "heʼll" isn't found in HELL. Ukrainian lists often use it as their apostrophe. Ignoring it
+  would lose the words of a grid that gives it a cell.
+- **Should a duplicate fail the check?** For now it's reported, but the exit code is 0.
 
 ## Rules that must always hold
 1. A reported word's letters are exactly the grid's letters from its start cell to its end cell, in
@@ -18,8 +27,9 @@
 6. Upper and lower case make no difference to what's found.
 
 ## Other rules
-- A cell holds one Unicode letter, of any alphabet. A grid with anything else is refused, including a
-  mark that doesn't combine with its letter into one character, such as a Hindi vowel sign.
+- A cell holds one Unicode letter, of any alphabet, typed as one character or as a letter and its
+  marks. A grid with anything else is refused, including a mark that doesn't combine with its letter
+  into one character, such as a Hindi vowel sign.
 - A line ends at LF, CR, CR LF, a vertical tab, a form feed, U+0085, U+2028 or U+2029. The line
   numbers in messages count all of those.
 - Invisible characters, such as a byte-order mark or a soft hyphen, are ignored in every file.
@@ -32,4 +42,4 @@
 - `--intended` takes one list. Giving it twice is refused.
 - A missing word is listed once, as it was first typed, in the order of its list.
 - An intended word is a duplicate if it's in more than one set of cells, even inside a longer word.
-  So one palindrome isn't a duplicate. Duplicates don't change the exit code.
+  So one palindrome isn't a duplicate.

@@ -32,7 +32,8 @@ It prints:
 - **A word list** has a word on each line. Spaces, dashes, apostrophes and full stops are ignored, so
   `X-ray` is found as XRAY. `--intended` is optional, and its words needn't be in the dictionary.
 - Files are UTF-8. Case is ignored, but accents count.
-- It exits with 0, with 1 if an intended word is missing, or with 2 if it can't use its input.
+- It exits with 0, with 1 if an intended word is missing, or with 2 if it can't use its input. Any
+  other code means that the report is incomplete.
 
 A printed puzzle and 100,000 words take about a quarter of a second.
 
@@ -66,10 +67,12 @@ stop before the report is printed.
 **Only tested:**
 - That the search overlooks nothing in a text, including the step from the library's byte offsets to
   characters. That's checked against every word at every offset, on generated texts and puzzles.
-- That good input gets a report, and isn't refused or stopped by a check.
-- Reading the files, and ignoring case, which is tried for every character that has a case.
+- That good input gets a report, and isn't refused or stopped by a check, and that a word list is
+  refused if it's too large for the library's four gigabytes.
+- Reading the files, and ignoring case, which are tried for every letter, in either case, and every
+  kind of line end.
 - The order and spelling of the missing words, that a duplicate is listed once, the exit codes, and
   printing the report, including its names for cells and directions.
 
 Whole reports are compared with a plain walk of the grid, on generated puzzles and with 100,000
-words. The refusal of a word list that's too large for the library's four gigabytes has no test.
+words.

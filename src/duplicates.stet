@@ -92,7 +92,7 @@ pub fn find(review: Review) -> List<Duplicate> {
       }
   }
 
-  // No puzzle with two answers passes: an intended word in two sets of cells is always listed.
+  // No second answer goes unseen: an intended word in two sets of cells is always listed.
   claim every a in review.matches {
     every b in review.matches {
       if a.word == b.word
