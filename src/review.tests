@@ -1,4 +1,4 @@
-import extra/ucd/breaks
+import unicode
 
 fn missing_from(rows: Str, intended: Str) -> List<Text> {
   Review(grid.parse(rows), [], word_list.parse(intended)).missing.map(entry => entry.typed)
@@ -13,15 +13,16 @@ test "an intended word that no grid could hold is missing" {
   expect missing_from("mp", "mp3") == ["mp3"]
 }
 
-// Unicode's own rules for breaking lines are the judge here, and the program doesn't use them.
-// No line end or other white space is above U+FFFF.
+// White space either moves along a line, as a tab and the spaces do, or ends it. Unicode has none
+// above U+FFFF.
 test "every character that starts a new line starts a new row and a new entry, and no other does" {
   var misread = List<Text>(), line_ends = 0
   for code in 0..=0xffff {
     c = Char.of(u32(code)) else continue
     text = "a{c}b"
-    lines = breaks.line_segments(text).list().count(segment => segment.break_kind is :mandatory)
-    if lines == 2 { line_ends += 1 }
+    ends_line = c.is_space() and c != '\t' and unicode.category(c) is not :space_separator
+    lines = if ends_line { 2 } else { 1 }
+    if ends_line { line_ends += 1 }
     rows = grid.parse(text).height() catch _ { 1 }
     if rows != lines or word_list.parse(text).size != lines { misread.push(code.hex(4)) }
   }
