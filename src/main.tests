@@ -110,6 +110,49 @@ test "rows and words on lines of their own aren't run together" with scenarios {
   })
 }
 
+test "a tab ends an entry of a list, and is ignored in a grid" with scenarios {
+  expected = """
+    Word  Start  End    Direction
+    CAT   r1c1   r1c3   right
+    TOE   r1c3   r3c3   down
+
+    """
+  with_tool(() => {
+    write_file("grid", "C\tA\tT\nX\tX\tO\nX\tX\tE\n")
+    write_file("words", "cat\tnoun\n\t\ttoe\t\n")
+    expect run_command("grid words") == CommandResult { stdout: expected }
+  })
+}
+
+test "tabs separate intended entries too, but spaces never separate entries" with scenarios {
+  expected = """
+    Word  Start  End    Direction
+    CAT   r1c1   r1c3   right (intended)
+
+    Intended words that are missing:
+      polar bear
+      hen
+
+    """
+  with_tool(() => {
+    write_file("grid", "CAT\nXXO\nXXE\n")
+    write_file("words", "toe cat\n")
+    write_file("meant", "polar bear\tcat\t hen \n")
+    expect run_command("grid words -i meant") == CommandResult { exit_code: 1, stdout: expected }
+  })
+}
+
+test "a warning counts entries, and a tab doesn't start a new line" with scenarios {
+  stdout = "Word  Start  End    Direction\nCAT   r1c1   r1c3   right\n"
+  stderr =
+    "wordsearch: warning: words: 1 entry isn't all letters and can't be found, starting at line 2\n"
+  with_tool(() => {
+    write_file("grid", "CAT\n")
+    write_file("words", "dog\tcow\ncat\tß2\n")
+    expect run_command("grid words") == CommandResult { stdout, stderr }
+  })
+}
+
 test "warns of a word list that can't be what was meant" with scenarios {
   with_tool(() => {
     stdout = "No words were found.\n"
