@@ -115,6 +115,31 @@ test "the whole report agrees with walking the grid, in any mix of case" (
   expect printed == model(rows, dictionary, intended)
 }
 
+type Piece = word(Spelling) | other(Text) | space | accent | tab | line_end
+
+fn list_of(pieces: [Piece], tab: Str) -> Text {
+  pieces
+    .map(piece => match piece {
+      :word(spelling) => typed(spelling, "")
+      :other(text) => text
+      :space => " "
+      :accent => "\u{301}"
+      :tab => copy tab
+      :line_end => "\r\n"
+    })
+    .join("")
+}
+
+test "a list gives the same report whether tabs or line ends separate its entries" (
+  row: Spelling,
+  dictionary: List<Piece>,
+  intended: List<Piece>,
+) {
+  rows = typed(row, "")
+  expect report_on(rows, list_of(dictionary, "\t"), list_of(intended, "\t"))
+    == report_on(rows, list_of(dictionary, "\n"), list_of(intended, "\n"))
+}
+
 test "columns widen for long words, wide letters and long cell names" {
   rows = "{"xxxxxxxxxxx\n".repeat(9)}xxxxxxxxxox\n"
   expect report_on("{rows}xxxxxxxx日本語", "日本語\n本o", "") == """

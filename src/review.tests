@@ -15,16 +15,19 @@ test "an intended word that no grid could hold is missing" {
 
 // White space either moves along a line, as a tab and the spaces do, or ends it. Unicode has none
 // above U+FFFF.
-test "every character that starts a new line starts a new row and a new entry, and no other does" {
+test "of all characters, only a line end starts a new row, and only that or a tab a new entry" {
   var misread = List<Text>(), line_ends = 0
   for code in 0..=0xffff {
     c = Char.of(u32(code)) else continue
     text = "a{c}b"
     ends_line = c.is_space() and c != '\t' and unicode.category(c) is not :space_separator
     lines = if ends_line { 2 } else { 1 }
+    entry_lines: List<Int> = if ends_line { [1, 2] } else if c == '\t' { [1, 1] } else { [1] }
     if ends_line { line_ends += 1 }
     rows = grid.parse(text).height() catch _ { 1 }
-    if rows != lines or word_list.parse(text).size != lines { misread.push(code.hex(4)) }
+    if rows != lines or word_list.parse(text).map(entry => entry.line) != entry_lines {
+      misread.push(code.hex(4))
+    }
   }
 
   expect misread == []
