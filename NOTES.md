@@ -9,9 +9,6 @@
   "Straße" in STRASSE, Turkish "sık" in SIK and "ip" in İP, and Greek "οδός" in ΟΔΟΣ. So can a word
   with a ligature, such as "ﬁsh". Both i and ı are shown as I, so two words can look alike in the
   report. Looser pairs would find those words, but would also confuse words that differ.
-- **Should a tab or a space separate words?** For now both are ignored, so that "polar bear" is one
-  word. So a list with several words or columns on a line finds nothing, with no warning. A tab could
-  start a new word, or get a warning.
 - **Is ʼ (U+02BC) an apostrophe or a letter?** For now it's a letter, as Unicode has it, so it takes a
   cell and "heʼll" isn't found in HELL. Ukrainian lists often use it as their apostrophe. Ignoring it
   would lose the words of a grid that gives it a cell.
@@ -25,13 +22,16 @@
 4. Each word, start cell and direction is reported once.
 5. An intended word is listed as missing exactly when it's nowhere in the grid.
 6. Upper and lower case make no difference to what's found.
+7. A list gives the same report whether tabs or line ends separate its entries.
 
 ## Other rules
 - A cell holds one Unicode letter, of any alphabet, typed as one character or as a letter and its
   marks. A grid with anything else is refused, including a mark that doesn't combine with its letter
   into one character, such as a Hindi vowel sign.
 - A line ends at LF, CR, CR LF, a vertical tab, a form feed, U+0085, U+2028 or U+2029. The line
-  numbers in messages count all of those.
+  numbers in messages count all of those, and don't count tabs.
+- In a word list, a tab ends an entry, and an empty entry is skipped. Spaces never separate entries,
+  since "polar bear" is one word.
 - Invisible characters, such as a byte-order mark or a soft hyphen, are ignored in every file.
 - Entries with the same letters, such as "he'll" and "hell", are one word. It's shown as its letters
   in capitals, so that a harmless spelling can't disguise a rude one.

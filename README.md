@@ -27,10 +27,11 @@ It prints:
 
 `r3c4` is row 3, column 4, counting from 1 at the top left. The longest words come first.
 
-- **The grid** has a row of letters on each line, all of one length. Spaces and blank lines are
-  ignored.
-- **A word list** has a word on each line. Spaces, dashes, apostrophes and full stops are ignored, so
-  `X-ray` is found as XRAY. `--intended` is optional, and its words needn't be in the dictionary.
+- **The grid** has a row of letters on each line, all of one length. Spaces, tabs and blank lines
+  are ignored.
+- **A word list** has line ends or tabs between its entries, so it can be pasted from a spreadsheet.
+  Spaces, dashes, apostrophes and full stops are ignored, so `X-ray` is found as XRAY. `--intended` is
+  optional, and its words needn't be in the dictionary.
 - Files are UTF-8. Case is ignored, but accents count.
 - It exits with 0, with 1 if an intended word is missing, or with 2 if it can't use its input. Any
   other code means that the report is incomplete.

@@ -1,4 +1,4 @@
-// Lists of words, with one word or phrase on each line.
+// Lists of words, with line ends or tabs between their words or phrases.
 import unicode
 import ./letters
 
@@ -14,13 +14,15 @@ fn is_left_out(c: Char) -> Bool {
   c is '\'' | '’' | '‘' | '.' or unicode.category(c) is :dash_punctuation
 }
 
-// Returns an entry for each line that has a word, including any that repeat an earlier one.
+// Returns each entry that isn't empty, including any that repeat an earlier one.
 pub fn parse(text: Str) -> List<Entry> {
   var entries = List<Entry>()
   for index, line in letters.split_lines(text) {
-    kept = letters.fold(line).filter(c => not is_left_out(c))
-    if kept.is_empty() { continue }
-    entries.push(Entry { line: index + 1, typed: unicode.trim(line), word: kept })
+    for typed in line.split('\t') {
+      kept = letters.fold(typed).filter(c => not is_left_out(c))
+      if kept.is_empty() { continue }
+      entries.push(Entry { line: index + 1, typed: unicode.trim(typed), word: kept })
+    }
   }
 
   entries
