@@ -153,6 +153,84 @@ test "a warning counts entries, and a tab doesn't start a new line" with scenari
   })
 }
 
+test "Straße is found in STRASSE, and a word that's in neither spelling is missing once"
+    with scenarios {
+  expected = """
+    Word     Start  End    Direction
+    STRASSE  r1c1   r1c7   right (intended)
+
+    Intended words that are missing:
+      Fuß
+
+    """
+  with_tool(() => {
+    write_file("grid", "STRASSE\n")
+    write_file("words", "Straße\n")
+    write_file("meant", "Straße\nFuß\nFUẞ\n")
+    expect run_command("grid words -i meant") == CommandResult { exit_code: 1, stdout: expected }
+  })
+}
+
+test "both spellings of an intended entry are marked, and together they aren't a duplicate"
+    with scenarios {
+  expected = """
+    Word  Start  End    Direction
+    FUSS  r2c1   r2c4   right (intended)
+    FUß   r1c1   r1c3   right (intended)
+
+    No intended word is missing.
+
+    """
+  with_tool(() => {
+    write_file("grid", "FUßX\nFUSS\n")
+    write_file("words", "zoo\n")
+    write_file("meant", "Fuß\n")
+    expect run_command("grid words -i meant") == CommandResult { stdout: expected }
+  })
+}
+
+test "a spelling that two entries share is one word" with scenarios {
+  expected = """
+    Word   Start  End    Direction
+    MASSE  r1c1   r1c5   right (intended)
+    MASSE  r2c5   r2c1   left (intended)
+
+    Intended words that are hidden more than once:
+      MASSE, in 2 places
+
+    No intended word is missing.
+
+    """
+  with_tool(() => {
+    write_file("grid", "MASSE\nESSAM\n")
+    write_file("words", "Maße\nMasse\n")
+    write_file("meant", "Maße\nMASSE\n")
+    expect run_command("grid words -i meant") == CommandResult { stdout: expected }
+  })
+}
+
+test "a word is found with its ligature as letters, or without its ʼ" with scenarios {
+  expected = """
+    Word  Start  End    Direction
+    FISH  r1c1   r1c4   right
+    HELL  r2c4   r2c1   left
+
+    """
+  with_tool(() => {
+    write_file("grid", "FISH\nLLEH\n")
+    write_file("words", "\u{fb01}sh\nhe\u{2bc}ll\n\u{2bc}\n")
+    expect run_command("grid words") == CommandResult { stdout: expected }
+  })
+}
+
+test "a grid's cell is never spelled out" with scenarios {
+  with_tool(() => {
+    write_file("grid", "MAßE\n")
+    write_file("words", "Masse\n")
+    expect run_command("grid words") == CommandResult { stdout: "No words were found.\n" }
+  })
+}
+
 test "warns of a word list that can't be what was meant" with scenarios {
   with_tool(() => {
     stdout = "No words were found.\n"
