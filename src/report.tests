@@ -9,23 +9,31 @@ fn report_on(rows: Str, dictionary: Str, intended: Str) -> Text {
   printed.utf8_lossy()
 }
 
-// In the order of their codes. With so few, words often overlap, repeat and read both ways.
-table Letter | lower: Str | upper: Str | shown: Str {
-  a          | "a"        | "A"        | "A"
-  e_acute    | "é"        | "E\u{301}" | "É"
-  sigma      | "ς"        | "Σ"        | "Σ"
+// The shown letters sort as their folded forms do.
+table Letter | lower: Str | upper: Str | shown: Str | spelled_out: Str {
+  a          | "a"        | "A"        | "A"        | "A"
+  f          | "f"        | "F"        | "F"        | "F"
+  s          | "s"        | "S"        | "S"        | "S"
+  sharp_s    | "ß"        | "ẞ"        | "ß"        | "SS"
+  e_acute    | "é"        | "E\u{301}" | "É"        | "É"
+  apostrophe | "\u{2bc}"  | "\u{2bc}"  | "\u{2bc}"  | ""
+  sigma      | "ς"        | "Σ"        | "Σ"        | "Σ"
+  ff         | "\u{fb00}" | "\u{fb00}" | "\u{fb00}" | "FF"
 }
 
 data Typed { letter: Letter, is_upper: Bool }
 type Spelling = List<Typed> where 1 <= it.size <= 4
-type Spellings = List<Spelling> where it.size <= 8
-type Side = Int where 1 <= it <= 4
 
 fn typed(spelling: [Typed], between: Str) -> Text {
   spelling.map(key => if key.is_upper { key.letter.upper } else { key.letter.lower }).join(between)
 }
 
 fn shown(spelling: [Typed]) -> Text { spelling.map(key => key.letter.shown).join("") }
+
+// The words that an entry stands for, which may be the same word twice.
+fn words_of(spelling: [Typed]) -> List<Text> {
+  [shown(spelling), spelling.map(key => key.letter.spelled_out).join("")].filter(word => word != "")
+}
 
 const steps: List<(Text, Int, Int)> = [
   ("right", 0, 1),
@@ -60,11 +68,13 @@ fn readings_of(word: Str, rows: [List<Typed>]) -> List<Reading> {
 // In a grid this small, every word and every cell's name fits under its heading.
 fn model(rows: [List<Typed>], dictionary: [Spelling], intended: [Spelling]) -> Text {
   var words = List<Text>()
-  for spelling in dictionary + intended { words.push_unique(shown(spelling)) }
+  for spelling in dictionary + intended {
+    for word in words_of(spelling) { words.push_unique(word) }
+  }
 
   var lines = "", repeated = ""
   for word in words.sorted_by(word => (-word.char_count(), word[..])) {
-    is_intended = intended.any(spelling => shown(spelling) == word)
+    is_intended = intended.any(spelling => words_of(spelling).has(word))
     var places = List<List<Text>>()
     for reading in readings_of(word, rows) {
       cells = reading.cells
@@ -79,7 +89,7 @@ fn model(rows: [List<Typed>], dictionary: [Spelling], intended: [Spelling]) -> T
   var missing = ""
   for at, spelling in intended {
     is_first = not intended[..at].any(earlier => shown(earlier) == shown(spelling))
-    if is_first and readings_of(shown(spelling), rows).is_empty() {
+    if is_first and words_of(spelling).all(word => readings_of(word, rows).is_empty()) {
       missing.add("  {typed(spelling, "-")}\n")
     }
   }
@@ -99,20 +109,47 @@ fn model(rows: [List<Typed>], dictionary: [Spelling], intended: [Spelling]) -> T
   report
 }
 
-test "the whole report agrees with walking the grid, in any mix of case" (
+// A puzzle picks from three letters. With so few, words often overlap, repeat and read both ways.
+type Pick = Int where 0 <= it < 3
+data Keypress { pick: Pick, is_upper: Bool }
+type Keypresses = List<Keypress> where 1 <= it.size <= 4
+type Entries = List<Keypresses> where it.size <= 8
+type Side = Int where 1 <= it <= 4
+
+data Puzzle {
   height: Side,
   width: Side,
-  cells: [Typed; 16],
-  dictionary: Spellings,
-  intended: Spellings,
-) {
-  rows = List.filled_by(height, row => List.filled_by(width, column => cells[row * 4 + column]))
+  cells: [Keypress; 16],
+  dictionary: Entries,
+  intended: Entries,
+}
+
+fn letters_of(keys: [Keypress], alphabet: [Letter; 3]) -> List<Typed> {
+  keys.map(key => Typed { letter: alphabet[key.pick], is_upper: key.is_upper })
+}
+
+fn compare_with_model(puzzle: Puzzle, alphabet: [Letter; 3]) {
+  cells = letters_of(puzzle.cells, alphabet)
+  rows = List.filled_by(puzzle.height, row => copy cells[row * 4..row * 4 + puzzle.width])
+  dictionary: List<Spelling> = puzzle.dictionary.map(keys => letters_of(keys, alphabet))
+  intended: List<Spelling> = puzzle.intended.map(keys => letters_of(keys, alphabet))
   printed = report_on(
     rows.map(row => typed(row, " ")).join("\n"),
     dictionary.map(spelling => typed(spelling, "")).join("\n"),
     intended.map(spelling => typed(spelling, "-")).join("\n"),
   )
   expect printed == model(rows, dictionary, intended)
+}
+
+test "the whole report agrees with walking the grid, in any mix of case" (puzzle: Puzzle) {
+  compare_with_model(puzzle, [:a, :e_acute, :sigma])
+}
+
+test "the whole report agrees with walking the grid, when entries have two spellings" (
+  puzzle: Puzzle,
+) {
+  compare_with_model(puzzle, [:s, :sharp_s, :apostrophe])
+  compare_with_model(puzzle, [:f, :ff, :sharp_s])
 }
 
 type Piece = word(Spelling) | other(Text) | space | accent | tab | line_end

@@ -71,3 +71,21 @@ test "a word is found when its other case has to be typed in parts" {
 test "an iota under a letter isn't a cell of its own" {
   expect missing_from("Ά\u{345}ΔΩ", "ιδω") == ["ιδω"]
 }
+
+// Unicode's own capitals say how a grid spells a letter out. NOTES.md asks about the exceptions.
+test "a letter whose capitals take several cells is found in them, apart from the known ones" {
+  var found = "", overlooked = ""
+  for code in 0..=0xffff {
+    c = Char.of(u32(code)) else continue
+    row = unicode.upper(unicode.lower("{c}"))
+    if row.char_count() == 1 or not row.chars.all(cell => unicode.is_letter(cell)) { continue }
+    if missing_from(row, "{c}").is_empty() {
+      found.push_char(c)
+    } else if unicode.script(c) is not :greek {
+      overlooked.push_char(c)
+    }
+  }
+
+  expect found == "ßẞ\u{fb00}\u{fb01}\u{fb02}\u{fb03}\u{fb04}\u{fb05}\u{fb06}"
+  expect overlooked == "\u{149}\u{587}\u{1e9a}\u{fb13}\u{fb14}\u{fb15}\u{fb16}\u{fb17}"
+}
