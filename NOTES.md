@@ -5,22 +5,24 @@
   start cell and direction is to be reported once. For the same reason, a palindrome is reported
   from each of its ends.
 - **Does ignoring case depend on the language?** For now it follows Unicode's default pairs, one
-  letter for one letter. So a word can be overlooked, with no warning, in a grid of capitals: German
-  "Straße" in STRASSE, Turkish "sık" in SIK and "ip" in İP, and Greek "οδός" in ΟΔΟΣ. So can a word
-  with a ligature, such as "ﬁsh". Both i and ı are shown as I, so two words can look alike in the
-  report. Looser pairs would find those words, but would also confuse words that differ.
-- **Is ʼ (U+02BC) an apostrophe or a letter?** For now it's a letter, as Unicode has it, so it takes a
-  cell and "heʼll" isn't found in HELL. Ukrainian lists often use it as their apostrophe. Ignoring it
-  would lose the words of a grid that gives it a cell.
+  letter for one letter. So a word can be overlooked, with no warning, in a grid of capitals: Turkish
+  "sık" in SIK and "ip" in İP, and Greek "οδός" in ΟΔΟΣ. Both i and ı are shown as I, so two words can
+  look alike in the report. Looser pairs would find those words, but would also confuse words that
+  differ.
+- **Should other letters have a second spelling too?** For now only ß, ẞ, the ligatures U+FB00 to
+  U+FB06 and ʼ do. So a word is overlooked, with no warning, where a grid spells out the Armenian և or
+  a ligature from U+FB13 to U+FB17, ŉ, ẚ, a Greek letter with an iota below (ᾳ as ΑΙ), or a pair such
+  as ĳ, ǆ, æ or œ. Of those, և is common in everyday words.
 - **Should a duplicate fail the check?** For now it's reported, but the exit code is 0.
 
 ## Rules that must always hold
 1. A reported word's letters are exactly the grid's letters from its start cell to its end cell, in
    its direction.
 2. No reported word wraps from one line of the grid to the next.
-3. No hidden word is overlooked, in any of the eight directions, even where words overlap.
-4. Each word, start cell and direction is reported once.
-5. An intended word is listed as missing exactly when it's nowhere in the grid.
+3. No hidden word is overlooked, in either spelling or any of the eight directions, even where words
+   overlap.
+4. Each word, start cell and direction is reported once, so no line of the table appears twice.
+5. An intended entry is listed as missing exactly when neither spelling is anywhere in the grid.
 6. Upper and lower case make no difference to what's found.
 7. A list gives the same report whether tabs or line ends separate its entries.
 
@@ -35,11 +37,17 @@
 - Invisible characters, such as a byte-order mark or a soft hyphen, are ignored in every file.
 - Entries with the same letters, such as "he'll" and "hell", are one word. It's shown as its letters
   in capitals, so that a harmless spelling can't disguise a rude one.
+- An entry's second spelling makes all of its changes at once, and there's none if that leaves no
+  letters. An accent after a ligature joins the ligature's last letter.
+- Each spelling is a word of its own in the table and among the duplicates, and both spellings of an
+  intended entry are marked "(intended)". "Maße" and "Masse" give one line for one MASSE.
 - An entry with a digit, a comma or another symbol is never found. That gets a warning on standard
-  error, and so does a list with no words. Neither warning changes the exit code.
+  error, which counts entries and not spellings. A list with no words gets one too. Neither warning
+  changes the exit code.
 - Words of one length are in the order of their characters' codes, once their case is folded. A
   word's matches are in order of row, column and then direction, clockwise from right.
 - `--intended` takes one list. Giving it twice is refused.
-- A missing word is listed once, as it was first typed, in the order of its list.
+- A missing entry is listed once, as it was first typed, in the order of its list. "Fuß" and "FUẞ" are
+  one entry. "Fuß" and "Fuss" are two, since FUß would do for only one of them.
 - An intended word is a duplicate if it's in more than one set of cells, even inside a longer word.
   So one palindrome isn't a duplicate.

@@ -17,17 +17,28 @@ pub type Review {
   claim vocabulary.are_in_order(@words) and solver.are_in_order(@matches)
   claim @missing.all_distinct(entry => entry.word)
 
-// Returns the first entry for each intended word that has no match.
+fn spellings_of(entries: [Entry]) -> List<Word> {
+  claim every word in result { entries.any(entry => entry.has_spelling(word)) }
+  claim every entry in entries {
+    every word: Word {
+      if entry.has_spelling(word) { result.has(word) }
+    }
+  }
+
+  entries.flat_map(entry => entry.spellings())
+}
+
+// Returns the first entry for each intended word that has no match in either spelling.
 fn missing_entries(intended: [Entry], words: [Word], matches: [Match]) -> List<Entry> {
   require every found in matches { found.word < words.size }
   claim result.all_distinct(entry => entry.word)
   claim every entry in result {
-    intended.has(entry) and not matches.any(found => words[found.word] == entry.word)
+    intended.has(entry) and not matches.any(found => entry.has_spelling(words[found.word]))
   }
 
   claim every entry in intended {
     result.any(listed => listed.word == entry.word)
-      or matches.any(found => words[found.word] == entry.word)
+      or matches.any(found => entry.has_spelling(words[found.word]))
   }
 
   var found_words = Set<Word>()
@@ -43,7 +54,8 @@ fn missing_entries(intended: [Entry], words: [Word], matches: [Match]) -> List<E
     invariant every listed in missing { listed_words.has(listed.word) }
     invariant every word in listed_words { missing.any(listed => listed.word == word) }
 
-    if found_words.has(entry.word) or listed_words.has(entry.word) { continue }
+    is_found = entry.spellings().any(word => found_words.has(word))
+    if is_found or listed_words.has(entry.word) { continue }
     listed_words.add(entry.word)
     missing.push(entry)
   }
@@ -73,19 +85,30 @@ pub fn Review.new(grid: Grid, dictionary: [Entry], intended: [Entry]) -> Review 
   // No puzzle passes with an intended word left out: unless it's listed as missing, it's there.
   claim if succeeds {
     every entry in intended {
-      result.missing.any(listed => listed.word == entry.word)
-        or any found in result.matches { grid.spells(entry.word, found.start, found.direction) }
+      result.missing.any(listed => listed.word == entry.word) or any found in result.matches {
+        word = result.words[found.word]
+        entry.has_spelling(word) and grid.spells(word, found.start, found.direction)
+      }
     }
   }
 
-  // No rude word goes to print unseen: wherever a word of either list is hidden, it's reported.
+  // No rude word goes to print unseen: wherever a word of either list is hidden, in either
+  // spelling, it's reported.
   claim if succeeds and solver.search_is_complete(grid, result.words) {
-    every entry in dictionary + intended { result.reports_all(grid, entry.word) }
+    every entry in dictionary + intended {
+      every word: Word {
+        if entry.has_spelling(word) { result.reports_all(grid, word) }
+      }
+    }
   }
 
   // The setter is never told that a word is missing when it's there, or when she didn't intend it.
   claim if succeeds and solver.search_is_complete(grid, result.words) {
-    every entry in result.missing { not grid.hides(entry.word) }
+    every entry in result.missing {
+      every word: Word {
+        if entry.has_spelling(word) { not grid.hides(word) }
+      }
+    }
   }
 
   claim if succeeds {
@@ -94,17 +117,19 @@ pub fn Review.new(grid: Grid, dictionary: [Entry], intended: [Entry]) -> Review 
 
   claim if succeeds {
     every word: Word {
-      result.intended.has(word) == intended.any(entry => entry.word == word)
+      result.intended.has(word) == intended.any(entry => entry.has_spelling(word))
     }
   }
 
   // Only words from the lists are reported.
   claim if succeeds {
-    every word in result.words { (dictionary + intended).any(entry => entry.word == word) }
+    every word in result.words {
+      (dictionary + intended).any(entry => entry.has_spelling(word))
+    }
   }
 
-  words = vocabulary.words_to_seek(grid, dictionary + intended)
+  words = vocabulary.words_to_seek(grid, spellings_of(dictionary + intended))
   matches = solver.solve(grid, words)
   missing = missing_entries(intended, words, matches)
-  Review { words, matches, intended: Set.of(intended.map(entry => entry.word)), missing }
+  Review { words, matches, intended: Set.of(spellings_of(intended)), missing }
 }

@@ -1,6 +1,6 @@
 // Chooses the words to search for, and the order that they are reported in.
 import ./grid { Cell, Direction, Grid }
-import ./word_list { Entry, Word }
+import ./word_list { Word }
 
 // The longest words come first, since a dictionary finds so many short ones.
 spec fn is_listed_before(a: [Char], b: [Char]) -> Bool {
@@ -43,16 +43,16 @@ fn in_order_once_each(take words: List<Word>) -> List<Word> {
 }
 
 // A word that's longer than every line is left out, which keeps the search's tables small.
-pub fn words_to_seek(grid: Grid, entries: [Entry]) -> List<Word> {
+pub fn words_to_seek(grid: Grid, listed: [Word]) -> List<Word> {
   claim are_in_order(result) and result.all_distinct(word => word)
-  claim every word in result { entries.any(entry => entry.word == word) }
-  claim every entry in entries { result.has(entry.word) or not grid.hides(entry.word) }
+  claim every word in result { listed.has(word) }
+  claim every word in listed { result.has(word) or not grid.hides(word) }
 
   // A hidden word's first and last letters are both in the grid, so it fits in a line.
-  prove every entry in entries {
-    if grid.hides(entry.word) { entry.word.size <= max(grid.height(), grid.width) }
+  prove every word in listed {
+    if grid.hides(word) { word.size <= max(grid.height(), grid.width) }
   }
 
   longest_line = max(grid.height(), grid.width)
-  in_order_once_each(entries.map(entry => entry.word).filter(word => word.size <= longest_line))
+  in_order_once_each(listed.filter(word => word.size <= longest_line))
 }

@@ -6,7 +6,17 @@ import ./letters
 // leaves that character free to separate the lines of the grid.
 pub type Word = List<Char> where it.size > 0 and not it.has('\n')
 
-pub data Entry { line: Int, typed: Text, word: Word }
+// `word` has the letters as they were typed, and `spelled_out` is the second spelling, if any.
+pub data Entry { line: Int, typed: Text, word: Word, spelled_out: Word? = none }
+
+pub spec fn Entry.has_spelling(self, word: Word) -> Bool { @word == word or @spelled_out == word }
+
+// The words that stand for this entry in a grid.
+pub fn Entry.spellings(self) -> List<Word> {
+  claim every word: Word { result.has(word) == @has_spelling(word) }
+
+  if @spelled_out is some(second) { [@word, second] } else { [@word] }
+}
 
 // A puzzle hides "X-ray", "o'clock" and "St. Ives" without their punctuation. Anything else stays,
 // so that "mp3" isn't taken for "mp", nor "cat, dog" for one word.
@@ -14,19 +24,49 @@ fn is_left_out(c: Char) -> Bool {
   c is '\'' | '’' | '‘' | '.' or unicode.category(c) is :dash_punctuation
 }
 
+fn word_in(typed: Str) -> List<Char> { letters.fold(typed).filter(c => not is_left_out(c)) }
+
+// One grid gives each of these letters a cell, and another has this in its place.
+table spell_out(c: Char) -> Str? {
+  'ß' or 'ẞ'               => "ss"
+  '\u{fb00}'               => "ff"
+  '\u{fb01}'               => "fi"
+  '\u{fb02}'               => "fl"
+  '\u{fb03}'               => "ffi"
+  '\u{fb04}'               => "ffl"
+  '\u{fb05}' or '\u{fb06}' => "st"
+  '\u{2bc}'                => ""  // Unicode counts this apostrophe as a letter.
+  else                     => none
+}
+
+// This starts again from what was typed, so that an accent after a ligature joins its last letter.
+fn second_spelling(typed: Str) -> Word? {
+  if typed.chars.all(c => spell_out(c) is none) { return none }
+  var text = ""
+  for c in typed.chars {
+    if spell_out(c) is some(plain) { text.add(plain) } else { text.push_char(c) }
+  }
+
+  word = word_in(text)
+  if word.any(c => unicode.is_letter(c)) { word } else { none }
+}
+
 // Returns each entry that isn't empty, including any that repeat an earlier one.
 pub fn parse(text: Str) -> List<Entry> {
   var entries = List<Entry>()
   for index, line in letters.split_lines(text) {
     for typed in line.split('\t') {
-      kept = letters.fold(typed).filter(c => not is_left_out(c))
-      if kept.is_empty() { continue }
-      entries.push(Entry { line: index + 1, typed: unicode.trim(typed), word: kept })
+      word = word_in(typed)
+      if word.is_empty() { continue }
+      spelled_out = second_spelling(typed)
+      entries.push(Entry { line: index + 1, typed: unicode.trim(typed), word, spelled_out })
     }
   }
 
   entries
 }
 
-// A grid has only letters, so an entry with anything else can never be found.
-pub fn Entry.is_all_letters(self) -> Bool { @word.all(c => unicode.is_letter(c)) }
+// A grid has only letters, so an entry with anything else in each spelling can never be found.
+pub fn Entry.is_all_letters(self) -> Bool {
+  @spellings().any(word => word.all(c => unicode.is_letter(c)))
+}

@@ -19,5 +19,25 @@ test "anything else stays in the word" {
 }
 
 test "any text can be read as a list" (text: Text) {
-  expect parse(text).all(entry => not entry.word.any(c => c.is_space()))
+  expect parse(text).all(entry => entry.spellings().all(word => not word.any(c => c.is_space())))
+}
+
+fn spellings_in(text: Str) -> List<Text> {
+  parse(text).map(entry => entry.spellings().map(word => letters.capitals(word)).join(" "))
+}
+
+test "a second spelling has everything spelled out at once" {
+  expect spellings_in("Ma\u{2bc}ß-\u{fb02}uẞ\u{2bc}\nMasse")
+    == ["MA\u{2bc}ß\u{fb02}Uß\u{2bc} MASSFLUSS", "MASSE"]
+}
+
+test "there's no second spelling if it would have no letters" {
+  expect spellings_in("\u{2bc}\n\u{2bc}-\u{2bc}\n\u{2bc}2")
+    == ["\u{2bc}", "\u{2bc}\u{2bc}", "\u{2bc}2"]
+}
+
+test "an accent after a ligature joins its last letter, so the entry can be found" {
+  text = "\u{fb01}\u{301}n\nß2"
+  expect spellings_in(text) == ["\u{fb01}\u{301}N FÍN", "ß2 SS2"]
+  expect parse(text).map(entry => entry.is_all_letters()) == [true, false]
 }
