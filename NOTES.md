@@ -1,19 +1,10 @@
 # Notes
 
 ## Open questions
-- **Should a one-letter word be reported in all eight directions?** For now it is, since each word,
-  start cell and direction is to be reported once. For the same reason, a palindrome is reported
-  from each of its ends.
-- **Does ignoring case depend on the language?** For now it follows Unicode's default pairs, one
-  letter for one letter. So a word can be overlooked, with no warning, in a grid of capitals: Turkish
-  "sık" in SIK and "ip" in İP, and Greek "οδός" in ΟΔΟΣ. Both i and ı are shown as I, so two words can
-  look alike in the report. Looser pairs would find those words, but would also confuse words that
-  differ.
 - **Should other letters have a second spelling too?** For now only ß, ẞ, the ligatures U+FB00 to
   U+FB06 and ʼ do. So a word is overlooked, with no warning, where a grid spells out the Armenian և or
   a ligature from U+FB13 to U+FB17, ŉ, ẚ, a Greek letter with an iota below (ᾳ as ΑΙ), or a pair such
   as ĳ, ǆ, æ or œ. Of those, և is common in everyday words.
-- **Should a duplicate fail the check?** For now it's reported, but the exit code is 0.
 
 ## Rules that must always hold
 1. A reported word's letters are exactly the grid's letters from its start cell to its end cell, in
@@ -35,6 +26,9 @@
 - In a word list, a tab ends an entry, and an empty entry is skipped. Spaces never separate entries,
   since "polar bear" is one word.
 - Invisible characters, such as a byte-order mark or a soft hyphen, are ignored in every file.
+- Accents count, and the program doesn't guess a language: case follows Unicode's default pairs. So
+  "οδός" isn't found in ΟΔΟΣ, nor the Turkish "sık" in SIK or "ip" in İP. Both i and ı are shown as I.
+- A one-letter word is reported in all eight directions, and a palindrome from both ends.
 - Entries with the same letters, such as "he'll" and "hell", are one word. It's shown as its letters
   in capitals, so that a harmless spelling can't disguise a rude one.
 - An entry's second spelling makes all of its changes at once, and there's none if that leaves no
@@ -50,4 +44,4 @@
 - A missing entry is listed once, as it was first typed, in the order of its list. "Fuß" and "FUẞ" are
   one entry. "Fuß" and "Fuss" are two, since FUß would do for only one of them.
 - An intended word is a duplicate if it's in more than one set of cells, even inside a longer word.
-  So one palindrome isn't a duplicate.
+  So one palindrome isn't a duplicate. A duplicate doesn't change the exit code.

@@ -41,6 +41,18 @@ It prints:
 
 A printed puzzle and 100,000 words take about a quarter of a second.
 
+## Limits
+
+Each of these can leave a word unreported, with no warning.
+
+- **Spaces never separate entries,** since "polar bear" is one word. So `cat dog cow` on one line is
+  one entry. Put line ends or tabs between them.
+- **Accents count, and the program doesn't guess a language.** So `οδός` isn't found in ΟΔΟΣ, nor the
+  Turkish `sık` in SIK. A list that's typed in capitals, as the grid has them, finds those. Both i and
+  ı are shown as I.
+- **No other letter has a second spelling.** So the Armenian `և` isn't found in ԵՒ, nor `œ` in OE. List
+  such a word as the grid spells it.
+
 ## How far it can be trusted
 
 The grid's lines are joined into a text for each direction, and a library searches those texts. The

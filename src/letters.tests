@@ -1,7 +1,7 @@
 // No character above this has a case.
 const last_cased = 0x1ffff
 
-// NOTES.md asks whether the Turkish ı and İ should be paired with I and i. For now they aren't.
+// The program doesn't guess a language, so the Turkish ı and İ aren't paired with I and i.
 // The iota that's written under a letter is a mark, though Unicode gives it a letter as its
 // capital.
 test "every character folds as its capital and its small letter do, apart from three" {

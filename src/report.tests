@@ -177,6 +177,25 @@ test "a list gives the same report whether tabs or line ends separate its entrie
     == report_on(rows, list_of(dictionary, "\n"), list_of(intended, "\n"))
 }
 
+test "accents count and no language is guessed, but a list in the grid's capitals finds the words" {
+  expect report_on("ΟΔΟΣ\nSIKX", "οδός\nsık", "") == "No words were found.\n"
+  expect report_on("ΟΔΟΣ\nSIKX", "ΟΔΟΣ\nSIK", "") == """
+    Word  Start  End    Direction
+    ΟΔΟΣ  r1c1   r1c4   right
+    SIK   r2c1   r2c3   right
+
+    """
+}
+
+test "both i and ı are shown as I" {
+  expect report_on("sik\nsık", "sık\nsik", "") == """
+    Word  Start  End    Direction
+    SIK   r1c1   r1c3   right
+    SIK   r2c1   r2c3   right
+
+    """
+}
+
 test "columns widen for long words, wide letters and long cell names" {
   rows = "{"xxxxxxxxxxx\n".repeat(9)}xxxxxxxxxox\n"
   expect report_on("{rows}xxxxxxxx日本語", "日本語\n本o", "") == """
