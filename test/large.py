@@ -7,7 +7,7 @@ import subprocess
 from pathlib import Path
 
 HEIGHT, WIDTH = 150, 200
-LETTERS = "ABCDEFGHIJKLMNOPQRSTUVWXYZÄÉЖ"
+LETTERS = "ABCDEFGHIJKLMNOPQRSTUVWXYZÄÉЖß"
 STEPS = {
     "right": (0, 1), "down-right": (1, 1), "down": (1, 0), "down-left": (1, -1),
     "left": (0, -1), "up-left": (-1, -1), "up": (-1, 0), "up-right": (-1, 1),
@@ -24,7 +24,8 @@ words = set()
 while len(words) < 100_000:
     words.add("".join(rng.choices(LETTERS, k=rng.randint(3, 15))))
 
-sought = words | set(intended)
+intended_words = set(intended) | {word.replace("ß", "SS") for word in intended}
+sought = words | {word.replace("ß", "SS") for word in words} | intended_words
 prefixes = {word[:size] for word in sought for size in range(len(word))}
 expected = []
 places = {word: set() for word in repeated}
@@ -36,7 +37,7 @@ for row in range(HEIGHT):
                 word += grid[r][c]
                 if word in sought:
                     line = [word, f"r{row + 1}c{column + 1}", f"r{r + 1}c{c + 1}", direction]
-                    expected.append(line + ["(intended)"] * (word in intended))
+                    expected.append(line + ["(intended)"] * (word in intended_words))
                 if word in places:
                     places[word].add(frozenset([(row, column), (r, c)]))
                 r, c = r + down, c + across
@@ -45,7 +46,8 @@ for row in range(HEIGHT):
 expected.sort(key=lambda line: (-len(line[0]), line[0].lower()))
 
 Path("grid").write_text("\n".join(grid), encoding="utf-8")
-Path("words").write_text("\n".join(sorted(words)).lower(), encoding="utf-8")
+listed = "".join(word + rng.choice("\n\t") for word in sorted(words))
+Path("words").write_text(listed.lower(), encoding="utf-8")
 Path("intended").write_text("\n".join(intended), encoding="utf-8")
 command = [os.environ["PROGRAM"], "grid", "words", "--intended", "intended"]
 run = subprocess.run(command, capture_output=True, encoding="utf-8", timeout=60)
@@ -54,6 +56,7 @@ assert (run.returncode, run.stderr) == (1, ""), (run.returncode, run.stderr)
 table, duplicates, missing = run.stdout.split("\n\n")
 found = [line.split() for line in table.splitlines()[1:]]
 assert len(expected) > 10_000
+assert any(line[0] not in words and "SS" in line[0] for line in expected)
 assert sorted(found) == sorted(expected), f"{len(found)} matches, expected {len(expected)}"
 assert found == expected, "the matches are out of order"
 assert duplicates.splitlines() == ["Intended words that are hidden more than once:"] + [
