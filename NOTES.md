@@ -1,10 +1,9 @@
 # Notes
 
 ## Open questions
-- **Should other letters have a second spelling too?** For now only ß, ẞ, the ligatures U+FB00 to
-  U+FB06 and ʼ do. So a word is overlooked, with no warning, where a grid spells out the Armenian և or
-  a ligature from U+FB13 to U+FB17, ŉ, ẚ, a Greek letter with an iota below (ᾳ as ΑΙ), or a pair such
-  as ĳ, ǆ, æ or œ. Of those, և is common in everyday words.
+- **Should changes be advised while an intended word is missing?** For now they are, even if every
+  intended word is missing or can't be found. A word that's in the grid with a typing mistake has no
+  match, so its cells count as filler, and a change may land on one of them.
 
 ## Rules that must always hold
 1. A reported word's letters are exactly the grid's letters from its start cell to its end cell, in
@@ -16,6 +15,11 @@
 5. An intended entry is listed as missing exactly when neither spelling is anywhere in the grid.
 6. Upper and lower case make no difference to what's found.
 7. A list gives the same report whether tabs or line ends separate its entries.
+8. If a banned word is anywhere in the grid, in either spelling, the last section lists it.
+9. Making all the advised changes removes every place that was given one, makes no new banned word,
+   and leaves the intended words exactly where they were.
+10. A banned list never takes a match out of the table, nor changes which intended words are missing
+    or duplicated.
 
 ## Other rules
 - A cell holds one Unicode letter, of any alphabet, typed as one character or as a letter and its
@@ -34,14 +38,31 @@
 - An entry's second spelling makes all of its changes at once, and there's none if that leaves no
   letters. An accent after a ligature joins the ligature's last letter.
 - Each spelling is a word of its own in the table and among the duplicates, and both spellings of an
-  intended entry are marked "(intended)". "Maße" and "Masse" give one line for one MASSE.
+  intended or a banned entry are marked. "Maße" and "Masse" give one line for one MASSE.
 - An entry with a digit, a comma or another symbol is never found. That gets a warning on standard
   error, which counts entries and not spellings. A list with no words gets one too. Neither warning
   changes the exit code.
 - Words of one length are in the order of their characters' codes, once their case is folded. A
   word's matches are in order of row, column and then direction, clockwise from right.
-- `--intended` takes one list. Giving it twice is refused.
+- `--intended` and `--banned` each take one list. Giving either twice is refused.
 - A missing entry is listed once, as it was first typed, in the order of its list. "Fuß" and "FUẞ" are
   one entry. "Fuß" and "Fuss" are two, since FUß would do for only one of them.
 - An intended word is a duplicate if it's in more than one set of cells, even inside a longer word.
   So one palindrome isn't a duplicate. A duplicate doesn't change the exit code.
+- A banned list in which no entry is all letters gets its warning, and then is refused with "no usable
+  words" and exit code 2. So is an empty one.
+- The last section has a line for each place of each banned word, in the table's order. A word that's
+  read from the same cells in several directions has only its first line.
+- A cell is filler if no match of an intended word covers it, and a duplicate's matches all count.
+- Changes are chosen for the places in order, keeping the changes so far, and skipping a place that
+  has a changed cell. A place's filler cells are tried from start to end. In each, the original grid's
+  letters are tried in order of their folded codes, apart from ı. The first change after which no
+  banned or intended word runs through that cell is taken, so a missing word is never made either.
+- Once all changes are chosen, a place's advice is the first of these that applies:
+  1. `inside PARCEL`, if its word isn't intended and all its cells lie in one match of an intended
+     word, whichever way that reads. It names the first such match in the table.
+  2. `change r3c1 to E`, for the earliest change to any of its cells.
+  3. `no filler to change`, if it has no filler cell.
+  4. `no safe change`.
+- With no intended words, whether the list is left out or empty, there are no changes and no advice.
+- The exit code is 3 if any place is listed without `inside`, even if an intended word is missing too.
