@@ -13,10 +13,11 @@ data Options {
   grid: cli.File,       // the puzzle, with a row of letters on each line
   words: cli.File,      // the dictionary, with a word on each line
   intended: cli.File?,  // the words that were meant to be hidden; exits with 1 if any is missing
+  banned: cli.File?,    // the words that mustn't be hidden
 }
 
 Options is cli.Cli {
-  grid as "GRID", words as "WORDS", intended as "-i --intended FILE"
+  grid as "GRID", words as "WORDS", intended as "-i --intended FILE", banned as "-b --banned FILE"
 }
 
 type BadInput { message: Text }
@@ -47,11 +48,22 @@ fn read_word_list(file: cli.File) -> List<Entry> {
   entries
 }
 
+// A list that can't catch anything would give every puzzle an all-clear.
+fn read_banned_list(file: cli.File) -> List<Entry> {
+  entries = read_word_list(file)
+  if not entries.any(entry => entry.is_all_letters()) {
+    fail BadInput { message: "{file.text()} has no usable words" }
+  }
+
+  entries
+}
+
 fn review_files(options: Options) -> Review {
   puzzle = read_grid(options.grid)
   dictionary = read_word_list(options.words)
   intended: List<Entry> = if options.intended is some(file) { read_word_list(file) } else { [] }
-  Review(puzzle, dictionary, intended) catch TooManyWords {} {
+  banned: List<Entry> = if options.banned is some(file) { read_banned_list(file) } else { [] }
+  Review(puzzle, dictionary, intended, banned) catch TooManyWords {} {
     fail BadInput { message: "the word list is too large to search in four gigabytes" }
   }
 }

@@ -270,6 +270,50 @@ test "a second list of intended words is refused, so that the first isn't passed
   })
 }
 
+test "marks the banned words, which needn't be in the dictionary" with scenarios {
+  expected = """
+    Word  Start  End    Direction
+    COW   r1c1   r3c1   down (intended, banned)
+    WET   r3c1   r3c3   right (banned)
+    OX    r2c1   r2c2   right
+
+    No intended word is missing.
+
+    """
+  with_tool(() => {
+    write_file("words", "ox\n")
+    write_file("meant", "cow\n")
+    write_file("rude", "Wet\ncow\nemu\n")
+    expect run_command("grid words -i meant -b rude") == CommandResult { stdout: expected }
+  })
+}
+
+test "a banned list with no usable words is refused, after its warning" with scenarios {
+  refused = refusal("rude has no usable words")
+  with_tool(() => {
+    write_file("grid", "DAMN\n")
+    write_file("words", "dam\n")
+    write_file("rude", "damn, crap\n")
+    warning = "wordsearch: warning: rude: 1 entry isn't all letters and can't be found, starting at line 1\n"
+    expect run_command("grid words --banned rude")
+      == CommandResult { ..refused, stderr: warning + refused.stderr }
+
+    write_file("rude", "\n")
+    expect run_command("grid words --banned rude") == CommandResult {
+      ..refused,
+      stderr: "wordsearch: warning: rude has no words\n{refused.stderr}",
+    }
+  })
+}
+
+test "a banned list that can't be read is refused, and so is a second one" with scenarios {
+  with_tool(() => {
+    expect run_command("grid words -b absent") == refusal("absent: no such file or folder")
+    expect run_command("grid words -b words --banned words")
+      == refusal("--banned was given twice (see --help)")
+  })
+}
+
 test "a reader that goes away ends the tool with 141" with scenarios {
   with_tool(() => {
     process = start_command("grid words")

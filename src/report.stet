@@ -9,6 +9,13 @@ import ./review { Review }
 // People count rows and columns from 1.
 fn cell_name(cell: Cell) -> Text { "r{cell.row + 1}c{cell.column + 1}" }
 
+table line_ending(is_intended: Bool, is_banned: Bool) -> Str {
+  false | false => "\n"
+  true  | false => " (intended)\n"
+  false | true  => " (banned)\n"
+  true  | true  => " (intended, banned)\n"
+}
+
 // A large grid has millions of matches, so each line is written as it's made.
 fn write_matches<E>(review: Review, add: fn([u8]) fails E) {
   names = review.words.map(word => letters.capitals(word))
@@ -26,7 +33,8 @@ fn write_matches<E>(review: Review, add: fn([u8]) fails E) {
     start = cell_name(found.start).pad_end(cell_width)
     end = cell_name(found.end).pad_end(cell_width)
     add("{word}  {start}  {end}  {found.direction.label}")
-    add(if review.intended.has(review.words[found.word]) { " (intended)\n" } else { "\n" })
+    folded = review.words[found.word]
+    add(line_ending(review.intended.has(folded), review.banned.has(folded)))
   }
 }
 

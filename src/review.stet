@@ -9,6 +9,7 @@ pub type Review {
   pub readonly words: List<Word>,
   pub readonly matches: List<Match>,
   pub readonly intended: Set<Word>,
+  pub readonly banned: Set<Word>,
   pub readonly missing: List<Entry>,
 }
   claim every found in @matches { found.word < @words.size }
@@ -76,8 +77,13 @@ spec fn Review.reports_all(self, grid: Grid, word: Word) -> Bool {
   }
 }
 
-// The intended words are searched for too, whether or not the dictionary has them.
-pub fn Review.new(grid: Grid, dictionary: [Entry], intended: [Entry]) -> Review {
+// The intended and the banned words are searched for too, whether or not the dictionary has them.
+pub fn Review.new(
+  grid: Grid,
+  dictionary: [Entry],
+  intended: [Entry],
+  banned: [Entry] = [],
+) -> Review {
   claim if succeeds {
     every found in result.matches { found.is_real(grid, result.words) }
   }
@@ -92,10 +98,10 @@ pub fn Review.new(grid: Grid, dictionary: [Entry], intended: [Entry]) -> Review 
     }
   }
 
-  // No rude word goes to print unseen: wherever a word of either list is hidden, in either
+  // No rude word goes to print unseen: wherever a word of any list is hidden, in either
   // spelling, it's reported.
   claim if succeeds and solver.search_is_complete(grid, result.words) {
-    every entry in dictionary + intended {
+    every entry in dictionary + intended + banned {
       every word: Word {
         if entry.has_spelling(word) { result.reports_all(grid, word) }
       }
@@ -118,18 +124,25 @@ pub fn Review.new(grid: Grid, dictionary: [Entry], intended: [Entry]) -> Review 
   claim if succeeds {
     every word: Word {
       result.intended.has(word) == intended.any(entry => entry.has_spelling(word))
+        and result.banned.has(word) == banned.any(entry => entry.has_spelling(word))
     }
   }
 
   // Only words from the lists are reported.
   claim if succeeds {
     every word in result.words {
-      (dictionary + intended).any(entry => entry.has_spelling(word))
+      (dictionary + intended + banned).any(entry => entry.has_spelling(word))
     }
   }
 
-  words = vocabulary.words_to_seek(grid, spellings_of(dictionary + intended))
+  words = vocabulary.words_to_seek(grid, spellings_of(dictionary + intended + banned))
   matches = solver.solve(grid, words)
   missing = missing_entries(intended, words, matches)
-  Review { words, matches, intended: Set.of(spellings_of(intended)), missing }
+  Review {
+    words,
+    matches,
+    intended: Set.of(spellings_of(intended)),
+    banned: Set.of(spellings_of(banned)),
+    missing,
+  }
 }
