@@ -1,15 +1,9 @@
 // Finds the intended words that someone doing the puzzle could circle in more than one place.
 import ./review { Review }
-import ./solver { Match }
+import ./solver { Match, Place, have_same_cells }
 import ./word_list { Word }
 
 pub data Duplicate { word: Word, places: Int }
-
-// A palindrome or a single letter is read from the same cells in several directions, but that's
-// still one place.
-spec fn have_same_cells(a: Match, b: Match) -> Bool {
-  (a.start == b.start and a.end == b.end) or (a.start == b.end and a.end == b.start)
-}
 
 // Counts the matches that aren't in the same cells as an earlier one.
 spec fn place_count(matches: [Match]) -> Int {
@@ -22,24 +16,18 @@ spec fn places_of(review: Review, index: Int) -> Int {
   place_count(review.matches.filter(found => found.word == index))
 }
 
-fn place(found: Match) -> ((Int, Int), (Int, Int)) {
-  start = (found.start.row, found.start.column)
-  end = (found.end.row, found.end.column)
-  if start <= end { (start, end) } else { (end, start) }
-}
-
 fn count_places(matches: [Match]) -> Int {
   claim result == place_count(matches)
 
-  var places = Set<((Int, Int), (Int, Int))>()
+  var places = Set<Place>()
   for at, found in matches {
     // The set has one item for each place so far, whichever end it was read from.
     invariant places.size == place_count(matches[..at])
     invariant every other: Match {
-      places.has(place(other)) == matches[..at].any(seen => have_same_cells(seen, other))
+      places.has(other.place()) == matches[..at].any(seen => have_same_cells(seen, other))
     }
 
-    places.add(place(found))
+    places.add(found.place())
   }
 
   places.size

@@ -2,6 +2,7 @@
 import cli
 import io
 import system
+import ./findings
 import ./grid { Grid }
 import ./report
 import ./review { Review }
@@ -13,7 +14,7 @@ data Options {
   grid: cli.File,       // the puzzle, with a row of letters on each line
   words: cli.File,      // the dictionary, with a word on each line
   intended: cli.File?,  // the words that were meant to be hidden; exits with 1 if any is missing
-  banned: cli.File?,    // the words that mustn't be hidden
+  banned: cli.File?,    // the words that mustn't be hidden; exits with 3 if any is
 }
 
 Options is cli.Cli {
@@ -75,9 +76,11 @@ fn main() -> u8 {
     return 2
   }
 
-  io.with_stdout(add => report.write(reviewed, add)) catch e {
+  places = findings.banned_places(reviewed)
+  io.with_stdout(add => report.write(reviewed, places, add)) catch e {
     return io.report(101, "wordsearch: the report is incomplete: {e}")
   }
 
+  if not places.is_empty() { return 3 }
   if reviewed.missing.is_empty() { 0 } else { 1 }
 }

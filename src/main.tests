@@ -279,12 +279,60 @@ test "marks the banned words, which needn't be in the dictionary" with scenarios
 
     No intended word is missing.
 
+    Banned words that are hidden:
+      COW, r1c1 to r3c1
+      WET, r3c1 to r3c3
+
     """
   with_tool(() => {
     write_file("words", "ox\n")
     write_file("meant", "cow\n")
     write_file("rude", "Wet\ncow\nemu\n")
-    expect run_command("grid words -i meant -b rude") == CommandResult { stdout: expected }
+    expect run_command("grid words -i meant -b rude")
+      == CommandResult { exit_code: 3, stdout: expected }
+  })
+}
+
+test "lists each place of a banned word, in either spelling" with scenarios {
+  expected = """
+    Word      Start  End    Direction
+    SCHEISSE  r1c1   r1c8   right (banned)
+    MIST      r2c8   r2c5   left (banned)
+    EIS       r1c4   r1c6   right
+
+    Banned words that are hidden:
+      SCHEISSE, r1c1 to r1c8
+      MIST, r2c8 to r2c5
+
+    """
+  with_tool(() => {
+    write_file("grid", "scheisse\nxxxxtsim\n")
+    write_file("words", "eis\n")
+    write_file("rude", "Scheiße\tMist\n")
+    expect run_command("grid words -b rude") == CommandResult { exit_code: 3, stdout: expected }
+  })
+}
+
+test "says that no banned word is hidden, and warns of an entry that can't be found"
+    with scenarios {
+  stdout = """
+    No words were found.
+
+    Intended words that are missing:
+      dog
+
+    No banned word is hidden.
+
+    """
+  stderr =
+    "wordsearch: warning: rude: 1 entry isn't all letters and can't be found, starting at line 2\n"
+  with_tool(() => {
+    write_file("grid", "CAT\n")
+    write_file("words", "zoo\n")
+    write_file("meant", "dog\n")
+    write_file("rude", "damn\na$$\n")
+    expect run_command("grid words --intended meant --banned rude")
+      == CommandResult { exit_code: 1, stdout, stderr }
   })
 }
 

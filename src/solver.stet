@@ -13,6 +13,21 @@ pub spec fn Match.is_real(self, grid: Grid, words: [Word]) -> Bool {
     and @end.is_steps_from(@start, @direction, words[@word].size - 1)
 }
 
+// A palindrome or a single letter is read from the same cells in several directions, but that's
+// still one place.
+pub spec fn have_same_cells(a: Match, b: Match) -> Bool {
+  (a.start == b.start and a.end == b.end) or (a.start == b.end and a.end == b.start)
+}
+
+// The rows and columns of a match's two ends, whichever of them it's read from.
+pub type Place = ((Int, Int), (Int, Int))
+
+pub fn Match.place(self) -> Place {
+  start = (@start.row, @start.column)
+  end = (@end.row, @end.column)
+  if start <= end { (start, end) } else { (end, start) }
+}
+
 // No two matches have the same letters, start cell and direction.
 pub spec fn has_no_repeats(matches: [Match], words: [Word]) -> Bool {
   every i in 0..matches.size {
