@@ -20,3 +20,22 @@ test "two banned words in the same cells are both listed" {
 test "both spellings of a banned entry are listed" {
   expect places_in("FUßFUSS", "Fuß") == ["FUSS 3 right", "FUß 0 right"]
 }
+
+fn advice_in(rows: Str, intended: Str, banned: Str) -> List<Text> {
+  review = Review(grid.parse(rows), [], word_list.parse(intended), word_list.parse(banned))
+  find(review).map(finding => match finding.advice {
+    some(:inside(outer)) => "inside {letters.capitals(review.words[outer.word])}"
+    none => ""
+  })
+}
+
+test "a word is inside the first match in the table that has all its cells" {
+  expect advice_in("grassy", "grass\nrassy\nsy", "ass") == ["inside GRASS"]
+  expect advice_in("grassy", "gras\nyssa\nass y", "ass") == ["inside ASSY"]
+  expect advice_in("cat\nxox\nxwx", "aow\ncat", "a") == ["inside AOW"]
+}
+
+test "a word isn't inside two matches that share its cells, nor if it's intended" {
+  expect advice_in("grass", "gra\nss", "ass") == [""]
+  expect advice_in("grass", "grass\nass", "ass") == [""]
+}

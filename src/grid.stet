@@ -34,6 +34,10 @@ pub fn Cell.previous(self, direction: Direction) -> Cell {
   Cell { row: @row - direction.row_step, column: @column - direction.column_step }
 }
 
+pub fn Cell.moved(self, direction: Direction, steps: Int) -> Cell {
+  Cell { row: @row + steps * direction.row_step, column: @column + steps * direction.column_step }
+}
+
 pub spec fn Cell.is_steps_from(self, start: Cell, direction: Direction, steps: Int) -> Bool {
   @row == start.row + steps * direction.row_step
     and @column == start.column + steps * direction.column_step

@@ -14,7 +14,8 @@ data Options {
   grid: cli.File,       // the puzzle, with a row of letters on each line
   words: cli.File,      // the dictionary, with a word on each line
   intended: cli.File?,  // the words that were meant to be hidden; exits with 1 if any is missing
-  banned: cli.File?,    // the words that mustn't be hidden; exits with 3 if any is
+  // the words that mustn't be hidden; exits with 3 if any is, unless inside an intended one
+  banned: cli.File?,
 }
 
 Options is cli.Cli {
@@ -76,11 +77,11 @@ fn main() -> u8 {
     return 2
   }
 
-  places = findings.banned_places(reviewed)
-  io.with_stdout(add => report.write(reviewed, places, add)) catch e {
+  hidden = findings.find(reviewed)
+  io.with_stdout(add => report.write(reviewed, hidden, add)) catch e {
     return io.report(101, "wordsearch: the report is incomplete: {e}")
   }
 
-  if not places.is_empty() { return 3 }
+  if hidden.any(finding => not finding.is_excused()) { return 3 }
   if reviewed.missing.is_empty() { 0 } else { 1 }
 }

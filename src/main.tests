@@ -336,6 +336,33 @@ test "says that no banned word is hidden, and warns of an entry that can't be fo
   })
 }
 
+test "a puzzle passes if its banned words are all inside intended ones" with scenarios {
+  expected = """
+    Word   Start  End    Direction
+    GRASS  r1c1   r1c5   right (intended)
+    ASS    r1c3   r1c5   right (banned)
+    DOG    r2c1   r2c3   right (intended)
+    GOD    r2c3   r2c1   left (banned)
+
+    No intended word is missing.
+
+    Banned words that are hidden:
+      ASS, r1c3 to r1c5: inside GRASS
+      GOD, r2c3 to r2c1: inside DOG
+
+    """
+  with_tool(() => {
+    write_file("grid", "GRASS\nDOGXX\n")
+    write_file("words", "zoo\n")
+    write_file("meant", "grass\ndog\n")
+    write_file("rude", "ass\ngod\n")
+    expect run_command("grid words -i meant -b rude") == CommandResult { stdout: expected }
+
+    write_file("meant", "grass\ndog\nemu\n")
+    expect run_command("grid words -i meant -b rude").exit_code == 1
+  })
+}
+
 test "a banned list with no usable words is refused, after its warning" with scenarios {
   refused = refusal("rude has no usable words")
   with_tool(() => {

@@ -2,10 +2,10 @@
 import printf
 import unicode
 import ./duplicates
+import ./findings { Advice, Finding }
 import ./grid { Cell }
 import ./letters
 import ./review { Review }
-import ./solver { Match }
 
 // People count rows and columns from 1.
 fn cell_name(cell: Cell) -> Text { "r{cell.row + 1}c{cell.column + 1}" }
@@ -58,22 +58,31 @@ fn write_missing<E>(review: Review, add: fn([u8]) fails E) {
   for entry in review.missing { add("  {printf.replace_control_chars(entry.typed)}\n") }
 }
 
-fn write_banned<E>(review: Review, places: [Match], add: fn([u8]) fails E) {
-  if places.is_empty() {
+fn advice_text(review: Review, advice: Advice) -> Text {
+  match advice {
+    :inside(outer) => "inside {letters.capitals(review.words[outer.word])}"
+  }
+}
+
+fn write_banned<E>(review: Review, hidden: [Finding], add: fn([u8]) fails E) {
+  if hidden.is_empty() {
     add("\nNo banned word is hidden.\n")
     return
   }
 
   add("\nBanned words that are hidden:\n")
-  for found in places {
+  for finding in hidden {
+    found = finding.found
     word = letters.capitals(review.words[found.word])
-    add("  {word}, {cell_name(found.start)} to {cell_name(found.end)}\n")
+    add("  {word}, {cell_name(found.start)} to {cell_name(found.end)}")
+    if finding.advice is some(advice) { add(": {advice_text(review, advice)}") }
+    add("\n")
   }
 }
 
-pub fn write<E>(review: Review, places: [Match], add: fn([u8]) fails E) {
+pub fn write<E>(review: Review, hidden: [Finding], add: fn([u8]) fails E) {
   if review.matches.is_empty() { add("No words were found.\n") } else { write_matches(review, add) }
   write_duplicates(review, add)
   if not review.intended.is_empty() { write_missing(review, add) }
-  if not review.banned.is_empty() { write_banned(review, places, add) }
+  if not review.banned.is_empty() { write_banned(review, hidden, add) }
 }

@@ -1,12 +1,11 @@
 // Compares whole reports, from the text of the files to the text that's printed, with a model that
 // follows README.md and NOTES.md and uses none of the program's code.
-import ./findings
 import ./word_list
 
 fn report_on(rows: Str, dictionary: Str, intended: Str) -> Text {
   reviewed = Review(grid.parse(rows), word_list.parse(dictionary), word_list.parse(intended))
   var printed = List<u8>()
-  write(reviewed, findings.banned_places(reviewed), bytes => printed.extend(bytes))
+  write(reviewed, findings.find(reviewed), bytes => printed.extend(bytes))
   printed.utf8_lossy()
 }
 

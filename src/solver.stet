@@ -13,6 +13,12 @@ pub spec fn Match.is_real(self, grid: Grid, words: [Word]) -> Bool {
     and @end.is_steps_from(@start, @direction, words[@word].size - 1)
 }
 
+// Returns the cells from the start to the end.
+pub fn Match.cells(self) -> List<Cell> {
+  steps = max((@end.row - @start.row).abs(), (@end.column - @start.column).abs())
+  List.filled_by(steps + 1, k => @start.moved(@direction, k))
+}
+
 // A palindrome or a single letter is read from the same cells in several directions, but that's
 // still one place.
 pub spec fn have_same_cells(a: Match, b: Match) -> Bool {
