@@ -16,6 +16,8 @@ pub fn Coverage.new(review: Review) -> Coverage {
   Coverage { by_cell }
 }
 
+pub fn Coverage.is_filler(self, cell: Cell) -> Bool { not @by_cell.has(cell) }
+
 // Returns the first match of an intended word that has all the cells of this one.
 pub fn Coverage.around(self, inner: Match) -> Match? {
   candidates = try @by_cell.get(inner.start)

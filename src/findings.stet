@@ -1,9 +1,11 @@
 // Lists the places where a banned word is hidden, and says what to do about each.
+import ./changes { Change }
 import ./coverage { Coverage }
+import ./grid { Cell }
 import ./review { Review }
 import ./solver { Match, Place }
 
-pub type Advice = inside(Match)
+pub type Advice = inside(Match) | change(Change) | no_filler | no_safe_change
 
 // There's no advice without intended words, since any cell might be needed.
 pub data Finding { found: Match, advice: Advice? }
@@ -25,9 +27,19 @@ fn banned_places(review: Review) -> List<Match> {
   places
 }
 
-fn advice_for(review: Review, coverage: Coverage, found: Match) -> Advice? {
-  if review.intended.has(review.words[found.word]) { return none }
-  :inside(try coverage.around(found))
+fn advice_for(
+  review: Review,
+  coverage: Coverage,
+  chosen: Map<Cell, Change>,
+  found: Match,
+) -> Advice {
+  is_intended = review.intended.has(review.words[found.word])
+  if not is_intended and coverage.around(found) is some(outer) { return :inside(outer) }
+
+  cells = found.cells()
+  own_changes = cells.filter_map(cell => chosen.get(cell))
+  if own_changes.min_by(change => change.place) is some(earliest) { return :change(earliest) }
+  if cells.any(cell => coverage.is_filler(cell)) { :no_safe_change } else { :no_filler }
 }
 
 pub fn find(review: Review) -> List<Finding> {
@@ -37,5 +49,6 @@ pub fn find(review: Review) -> List<Finding> {
   }
 
   coverage = Coverage(review)
-  places.map(found => Finding { found, advice: advice_for(review, coverage, found) })
+  chosen = changes.choose(review, coverage, places)
+  places.map(found => Finding { found, advice: advice_for(review, coverage, chosen, found) })
 }

@@ -25,6 +25,9 @@ fn advice_in(rows: Str, intended: Str, banned: Str) -> List<Text> {
   review = Review(grid.parse(rows), [], word_list.parse(intended), word_list.parse(banned))
   find(review).map(finding => match finding.advice {
     some(:inside(outer)) => "inside {letters.capitals(review.words[outer.word])}"
+    some(:change(change)) => "{change.cell.row},{change.cell.column} to {change.letter}"
+    some(:no_filler) => "no filler"
+    some(:no_safe_change) => "no safe change"
     none => ""
   })
 }
@@ -36,6 +39,30 @@ test "a word is inside the first match in the table that has all its cells" {
 }
 
 test "a word isn't inside two matches that share its cells, nor if it's intended" {
-  expect advice_in("grass", "gra\nss", "ass") == [""]
-  expect advice_in("grass", "grass\nass", "ass") == [""]
+  expect advice_in("grass", "gra\nss", "ass") == ["no filler"]
+  expect advice_in("grass", "grass\nass", "ass") == ["no filler"]
+}
+
+test "a change never makes an intended word, even a missing one" {
+  expect advice_in("cod\nazz", "zz", "od") == ["0,1 to a"]
+  expect advice_in("cod\nazz", "zz\ncad", "od") == ["0,1 to c"]
+  expect advice_in("cod\nazz", "az\nzz", "od") == ["0,1 to c"]
+}
+
+test "a change never makes the second spelling of a banned word" {
+  expect advice_in("xsz", "sz", "x") == ["0,0 to s"]
+  expect advice_in("xsz", "sz", "x\nß") == ["no safe change"]
+}
+
+test "a change is never to ı" {
+  expect advice_in("xı", "ı", "x") == ["no safe change"]
+  expect advice_in("xıж", "ı", "x") == ["0,0 to ж"]
+}
+
+test "a letter can still be used after its only cell has been changed" {
+  expect advice_in("abzzzy", "zzz", "ab\ny") == ["0,0 to b", "0,5 to a"]
+}
+
+test "there's no advice if the list of intended words is empty" {
+  expect advice_in("damn", "\n", "damn") == [""]
 }

@@ -59,6 +59,12 @@ pub fn Grid.letter(self, cell: Cell) -> Char {
   @rows[cell.row][cell.column]
 }
 
+pub fn Grid.put(edit self, cell: Cell, letter: Char) {
+  require @has(cell)
+
+  @rows[cell.row][cell.column] = letter
+}
+
 // Whether a person who starts at this cell, and goes straight on in this direction, reads this word
 // without leaving the grid. The claims are stated with this, and the code doesn't use it.
 pub spec fn Grid.spells(self, word: [Char], start: Cell, direction: Direction) -> Bool {

@@ -59,3 +59,16 @@ test "an invisible character makes no difference, wherever it's typed" {
 test "a space keeps the cells on each side of it apart" {
   expect fold("\u{1112} \u{1161}") == ['\u{1112}', '\u{1161}']
 }
+
+// A change is advised in capitals, and was only found to be safe for the letter itself.
+test "a grid's letter reads back the same from its capital, apart from ı" {
+  var misread = ""
+  for code in 0..=last_cased {
+    c = Char.of(u32(code)) else continue
+    if not unicode.is_letter(c) { continue }
+    folded = fold("{c}")
+    if fold(capitals(folded)) != folded { misread.push_char(c) }
+  }
+
+  expect misread == "ı"
+}

@@ -61,6 +61,9 @@ fn write_missing<E>(review: Review, add: fn([u8]) fails E) {
 fn advice_text(review: Review, advice: Advice) -> Text {
   match advice {
     :inside(outer) => "inside {letters.capitals(review.words[outer.word])}"
+    :change(change) => "change {cell_name(change.cell)} to {letters.capitals([change.letter])}"
+    :no_filler => "no filler to change"
+    :no_safe_change => "no safe change"
   }
 }
 

@@ -6,6 +6,7 @@ import ./word_list { Entry, Word }
 
 // Each match's `word` is an index into `words`.
 pub type Review {
+  pub readonly grid: Grid,
   pub readonly words: List<Word>,
   pub readonly matches: List<Match>,
   pub readonly intended: Set<Word>,
@@ -139,6 +140,7 @@ pub fn Review.new(
   matches = solver.solve(grid, words)
   missing = missing_entries(intended, words, matches)
   Review {
+    grid,
     words,
     matches,
     intended: Set.of(spellings_of(intended)),
