@@ -1,9 +1,15 @@
 // Compares whole reports, from the text of the files to the text that's printed, with a model that
 // follows README.md and NOTES.md and uses none of the program's code.
+import random
 import ./word_list
 
-fn report_on(rows: Str, dictionary: Str, intended: Str) -> Text {
-  reviewed = Review(grid.parse(rows), word_list.parse(dictionary), word_list.parse(intended))
+fn report_on(rows: Str, dictionary: Str, intended: Str, banned: Str = "") -> Text {
+  reviewed = Review(
+    grid.parse(rows),
+    word_list.parse(dictionary),
+    word_list.parse(intended),
+    word_list.parse(banned),
+  )
   var printed = List<u8>()
   write(reviewed, findings.find(reviewed), bytes => printed.extend(bytes))
   printed.utf8_lossy()
@@ -46,7 +52,7 @@ const steps: List<(Text, Int, Int)> = [
   ("up-right", -1, 1),
 ]
 
-data Reading { cells: List<Text>, direction: Text }
+data Reading { word: Text, cells: List<Text>, direction: Text }
 
 // Walks from every cell in every direction.
 fn readings_of(word: Str, rows: [List<Typed>]) -> List<Reading> {
@@ -56,7 +62,11 @@ fn readings_of(word: Str, rows: [List<Typed>]) -> List<Reading> {
       for (direction, down, across) in steps {
         path = List.filled_by(word.char_count(), k => (row + k * down, column + k * across))
         if shown(path.filter_map(((r, c)) => rows.get(r)?.get(c))) == word {
-          readings.push(Reading { cells: path.map(((r, c)) => "r{r + 1}c{c + 1}"), direction })
+          readings.push(Reading {
+            word,
+            cells: path.map(((r, c)) => "r{r + 1}c{c + 1}"),
+            direction,
+          })
         }
       }
     }
@@ -65,21 +75,106 @@ fn readings_of(word: Str, rows: [List<Typed>]) -> List<Reading> {
   readings
 }
 
-// In a grid this small, every word and every cell's name fits under its heading.
-fn model(rows: [List<Typed>], dictionary: [Spelling], intended: [Spelling]) -> Text {
+fn words_in_order(list: [Spelling]) -> List<Text> {
   var words = List<Text>()
-  for spelling in dictionary + intended {
+  for spelling in list {
     for word in words_of(spelling) { words.push_unique(word) }
   }
 
+  words.sorted_by(word => (-word.char_count(), word[..]))
+}
+
+fn all_readings(list: [Spelling], rows: [List<Typed>]) -> List<Reading> {
+  words_in_order(list).flat_map(word => readings_of(word, rows))
+}
+
+// The cell's name has one digit for its row, and one for its column.
+fn with_letter(rows: [List<Typed>], cell: Str, letter: Letter) -> List<List<Typed>> {
+  var changed = copy rows
+  changed[cell[1] - '1'][cell[3] - '1'] = Typed { letter, is_upper: true }
+  changed
+}
+
+// Searches the whole grid again for each change that it tries.
+fn model_changes(
+  rows: [List<Typed>],
+  places: [Reading],
+  needed: [Text],
+  avoided: [Spelling],
+) -> List<(Text, Letter)> {
+  alphabet = Letter.all.filter(letter => rows.any(row => row.any(key => key.letter == letter)))
+  var changes = List<(Text, Letter)>(), current = copy rows
+  for place in places {
+    if changes.any(((cell, _)) => place.cells.has(cell)) { continue }
+    filler = place.cells.filter(cell => not needed.has(cell))
+    tries = filler.flat_map(cell => alphabet.map(letter => (copy cell, letter)))
+    safe = tries.first_where(((cell, letter)) => {
+      not all_readings(avoided, with_letter(current, cell, letter))
+        .any(read => read.cells.has(cell))
+    }) else continue
+
+    current = with_letter(current, safe.0, safe.1)
+    changes.push(safe)
+  }
+
+  changes
+}
+
+fn model_of_banned(rows: [List<Typed>], intended: [Spelling], banned: [Spelling]) -> Text {
+  var places = List<Reading>()
+  for read in all_readings(banned, rows) {
+    if not places.any(
+      place => place.word == read.word and place.cells.sorted() == read.cells.sorted()
+    ) {
+      places.push(read)
+    }
+  }
+
+  if places.is_empty() { return "\nNo banned word is hidden.\n" }
+  meant = all_readings(intended, rows)
+  needed = meant.flat_map(read => copy read.cells)
+  changes = model_changes(rows, places, needed, intended + banned)
+  var section = "\nBanned words that are hidden:\n"
+  for place in places {
+    cells = place.cells
+    advice: Text = if intended.is_empty() {
+      ""
+    } else if not words_in_order(intended).has(place.word)
+        and meant.first_where(read => cells.all(cell => read.cells.has(cell))) is some(outer) {
+      ": inside {outer.word}"
+    } else if changes.first_where(((cell, _)) => cells.has(cell)) is some(change) {
+      ": change {change.0} to {change.1.shown}"
+    } else if cells.all(cell => needed.has(cell)) {
+      ": no filler to change"
+    } else {
+      ": no safe change"
+    }
+
+    section.add("  {place.word}, {cells[0]} to {cells[cells.size - 1]}{advice}\n")
+  }
+
+  section
+}
+
+// In a grid this small, every word and every cell's name fits under its heading.
+fn model(
+  rows: [List<Typed>],
+  dictionary: [Spelling],
+  intended: [Spelling],
+  banned: [Spelling],
+) -> Text {
   var lines = "", repeated = ""
-  for word in words.sorted_by(word => (-word.char_count(), word[..])) {
+  for word in words_in_order(dictionary + intended + banned) {
     is_intended = intended.any(spelling => words_of(spelling).has(word))
+    var marks = List<Text>()
+    if is_intended { marks.push("intended") }
+    if banned.any(spelling => words_of(spelling).has(word)) { marks.push("banned") }
+    mark: Text = if marks.is_empty() { "" } else { " ({marks.join(", ")})" }
     var places = List<List<Text>>()
     for reading in readings_of(word, rows) {
       cells = reading.cells
       lines.add("{word}{" ".repeat(6 - word.char_count())}{cells[0]}   {cells[cells.size - 1]}   ")
-      lines.add("{reading.direction}{if is_intended { " (intended)" } else { "" }}\n")
+      lines.add("{reading.direction}{mark}\n")
       places.push_unique(cells.sorted())
     }
 
@@ -106,6 +201,7 @@ fn model(rows: [List<Typed>], dictionary: [Spelling], intended: [Spelling]) -> T
     report.add("\nNo intended word is missing.\n")
   }
 
+  if not banned.is_empty() { report.add(model_of_banned(rows, intended, banned)) }
   report
 }
 
@@ -128,17 +224,28 @@ fn letters_of(keys: [Keypress], alphabet: [Letter; 3]) -> List<Typed> {
   keys.map(key => Typed { letter: alphabet[key.pick], is_upper: key.is_upper })
 }
 
-fn compare_with_model(puzzle: Puzzle, alphabet: [Letter; 3]) {
+fn printed_for(
+  rows: [List<Typed>],
+  dictionary: [Spelling],
+  intended: [Spelling],
+  banned: [Spelling],
+) -> Text {
+  report_on(
+    rows.map(row => typed(row, " ")).join("\n"),
+    dictionary.map(spelling => typed(spelling, "")).join("\n"),
+    intended.map(spelling => typed(spelling, "-")).join("\n"),
+    banned.map(spelling => typed(spelling, "")).join("\t"),
+  )
+}
+
+fn compare_with_model(puzzle: Puzzle, alphabet: [Letter; 3], banned_keys: [Keypresses] = []) {
   cells = letters_of(puzzle.cells, alphabet)
   rows = List.filled_by(puzzle.height, row => copy cells[row * 4..row * 4 + puzzle.width])
   dictionary: List<Spelling> = puzzle.dictionary.map(keys => letters_of(keys, alphabet))
   intended: List<Spelling> = puzzle.intended.map(keys => letters_of(keys, alphabet))
-  printed = report_on(
-    rows.map(row => typed(row, " ")).join("\n"),
-    dictionary.map(spelling => typed(spelling, "")).join("\n"),
-    intended.map(spelling => typed(spelling, "-")).join("\n"),
-  )
-  expect printed == model(rows, dictionary, intended)
+  banned: List<Spelling> = banned_keys.map(keys => letters_of(keys, alphabet))
+  expect printed_for(rows, dictionary, intended, banned)
+    == model(rows, dictionary, intended, banned)
 }
 
 test "the whole report agrees with walking the grid, in any mix of case" (puzzle: Puzzle) {
@@ -150,6 +257,92 @@ test "the whole report agrees with walking the grid, when entries have two spell
 ) {
   compare_with_model(puzzle, [:s, :sharp_s, :apostrophe])
   compare_with_model(puzzle, [:f, :ff, :sharp_s])
+}
+
+test "the whole report agrees with walking the grid, with a banned list" (
+  puzzle: Puzzle,
+  banned: Entries,
+) {
+  compare_with_model(puzzle, [:a, :e_acute, :sigma], banned)
+  compare_with_model(puzzle, [:s, :sharp_s, :apostrophe], banned)
+}
+
+// Generated puzzles seldom have much filler, so these have few intended words, and short banned
+// ones.
+data Drawn {
+  rows: List<List<Typed>>,
+  dictionary: List<Spelling>,
+  intended: List<Spelling>,
+  banned: List<Spelling>,
+}
+
+fn draw_letters(edit rng: random.Rng, size: Size) -> List<Typed> {
+  alphabet = [Letter.a, :s, :sharp_s, :sigma]
+  List.filled_by(size, _ => Typed { letter: alphabet[rng.below(4)], is_upper: rng.below(2) == 0 })
+}
+
+fn draw_list(edit rng: random.Rng, most: Size) -> List<Spelling> {
+  List.filled_by(1 + rng.below(most), _ => draw_letters(edit rng, 2 + rng.below(2)))
+}
+
+fn draw(seed: u64) -> Drawn {
+  var rng = random.new(seed)
+  width = 1 + rng.below(4)
+  rows = List.filled_by(2 + rng.below(3), _ => draw_letters(edit rng, width))
+  Drawn {
+    rows,
+    dictionary: draw_list(edit rng, 4),
+    intended: draw_list(edit rng, 3),
+    banned: draw_list(edit rng, 12),
+  }
+}
+
+test "each kind of advice agrees with trying every change on the whole grid" {
+  set_time_limit(120s)
+  var all_printed = ""
+  for seed in 0..200 {
+    Drawn { rows, dictionary, intended, banned } = draw(u64(seed))
+    printed = printed_for(rows, dictionary, intended, banned)
+    expect printed == model(rows, dictionary, intended, banned)
+    all_printed.add(printed)
+  }
+
+  for advice in [": inside", ": change", ": no filler", ": no safe"] {
+    expect all_printed.count(advice) >= 20
+  }
+}
+
+test "the printed changes remove their places, make no banned word and move no intended one" {
+  set_time_limit(120s)
+  Drawn { rows, intended, banned, .. } = draw(u64(each(0..300)))
+  var changed = copy rows, given_a_change = List<Text>()
+  for line in printed_for(rows, [], intended, banned).lines() {
+    (place, some(change)) = line.trim().cut_text(": change ") else continue
+    letter = Letter.all.first_where(letter => change.ends_with(" to {letter.shown}"))
+      else panic("a letter")
+    changed = with_letter(changed, change, letter)
+    given_a_change.push(place)
+  }
+
+  before = all_readings(banned, rows)
+  for read in all_readings(banned, changed) {
+    expect before.has(read)
+    expect not given_a_change.has(
+      "{read.word}, {read.cells[0]} to {read.cells[read.cells.size - 1]}"
+    )
+  }
+
+  expect all_readings(intended, changed) == all_readings(intended, rows)
+}
+
+test "a banned list only adds to the report" {
+  set_time_limit(120s)
+  Drawn { rows, dictionary, intended, banned } = draw(u64(each(0..200)))
+  plain = printed_for(rows, dictionary, intended, []).split_text("\n\n").list()
+  with_banned = printed_for(rows, dictionary, intended, banned).split_text("\n\n").list()
+  table_lines = with_banned[0].replace(" (banned)", "").replace(", banned)", ")")
+  expect plain[0].lines()[1..].all(line => table_lines.lines().has(line))
+  expect with_banned[1..with_banned.size - 1] == plain[1..].map(section => section.trim_end())
 }
 
 type Piece = word(Spelling) | other(Text) | space | accent | tab | line_end
@@ -171,10 +364,11 @@ test "a list gives the same report whether tabs or line ends separate its entrie
   row: Spelling,
   dictionary: List<Piece>,
   intended: List<Piece>,
+  banned: List<Piece>,
 ) {
   rows = typed(row, "")
-  expect report_on(rows, list_of(dictionary, "\t"), list_of(intended, "\t"))
-    == report_on(rows, list_of(dictionary, "\n"), list_of(intended, "\n"))
+  expect report_on(rows, list_of(dictionary, "\t"), list_of(intended, "\t"), list_of(banned, "\t"))
+    == report_on(rows, list_of(dictionary, "\n"), list_of(intended, "\n"), list_of(banned, "\n"))
 }
 
 test "accents count and no language is guessed, but a list in the grid's capitals finds the words" {
