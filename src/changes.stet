@@ -33,13 +33,22 @@ pub fn choose(review: Review, coverage: Coverage, places: [Match]) -> Map<Cell, 
   letters = letters_to_try(review.grid)
   avoided = WordSet(review.banned.union(review.intended))
   var grid = copy review.grid, changes = Map<Cell, Change>()
+
+  // Many places may share a cell that has no safe letter. It isn't tried again until the grid
+  // changes.
+  var stuck = Set<Cell>()
   for place, found in places {
     cells = found.cells()
     if cells.any(cell => changes.has(cell)) { continue }
     for cell in cells {
-      if not coverage.is_filler(cell) { continue }
-      letter = put_safe_letter(edit grid, cell, letters, avoided) else continue
+      if not coverage.is_filler(cell) or stuck.has(cell) { continue }
+      letter = put_safe_letter(edit grid, cell, letters, avoided) else {
+        stuck.add(cell)
+        continue
+      }
+
       changes[cell] = Change { cell, letter, place }
+      stuck.clear()
       break
     }
   }

@@ -3,17 +3,18 @@ import ./grid { Cell }
 import ./review { Review }
 import ./solver { Match }
 
-// For each cell that isn't filler, the intended words' matches that cover it, in the table's order.
-pub type Coverage { by_cell: Map<Cell, List<Match>> }
+// `matches` are those of the intended words, in the table's order. For each cell that isn't filler,
+// `by_cell` has the indexes of the ones that cover it.
+pub type Coverage { pub readonly matches: List<Match>, by_cell: Map<Cell, List<Size>> }
 
 pub fn Coverage.new(review: Review) -> Coverage {
-  var by_cell = Map<Cell, List<Match>>()
-  for found in review.matches {
-    if not review.intended.has(review.words[found.word]) { continue }
-    for cell in found.cells() { by_cell.get_or_insert(cell, []).push(found) }
+  matches = review.matches.filter(found => review.intended.has(review.words[found.word]))
+  var by_cell = Map<Cell, List<Size>>()
+  for index, found in matches {
+    for cell in found.cells() { by_cell.get_or_insert(cell, []).push(index) }
   }
 
-  Coverage { by_cell }
+  Coverage { matches, by_cell }
 }
 
 pub fn Coverage.is_filler(self, cell: Cell) -> Bool { not @by_cell.has(cell) }
@@ -23,5 +24,5 @@ pub fn Coverage.around(self, inner: Match) -> Match? {
   candidates = try @by_cell.get(inner.start)
 
   // Both are straight, so a match that has the two ends has the cells between them.
-  candidates.first_where(outer => outer.cells().has(inner.end))
+  @matches[try candidates.first_where(index => @matches[index].cells().has(inner.end))]
 }

@@ -66,3 +66,8 @@ test "a letter can still be used after its only cell has been changed" {
 test "there's no advice if the list of intended words is empty" {
   expect advice_in("damn", "\n", "damn") == [""]
 }
+
+// At first, a C in the second cell would make another CCA. It's safe once the first cell is a C.
+test "a place that had no safe change is given one that's chosen for a later place" {
+  expect advice_in("aaccz", "z", "cca\na") == ["0,1 to c", "0,0 to c", "0,1 to c"]
+}
