@@ -43,6 +43,11 @@ pub spec fn Cell.is_steps_from(self, start: Cell, direction: Direction, steps: I
     and @column == start.column + steps * direction.column_step
 }
 
+// Whether a word of this size has a letter in this cell.
+pub spec fn Cell.is_on_run(self, start: Cell, direction: Direction, size: Int) -> Bool {
+  any k in 0..size { @is_steps_from(start, direction, k) }
+}
+
 // A rectangle of letters, with their case folded.
 pub type Grid { pub readonly rows: List<List<Char>>, pub readonly width: Size }
   claim every row in @rows { row.size == @width }

@@ -13,7 +13,7 @@ pub type Review {
   pub readonly banned: Set<Word>,
   pub readonly missing: List<Entry>,
 }
-  claim every found in @matches { found.word < @words.size }
+  claim every found in @matches { found.is_real(@grid, @words) }
   claim @words.all_distinct(word => word) and solver.has_no_repeats(@matches, @words)
   // The matches are in the report's order, so those of one word are next to each other.
   claim vocabulary.are_in_order(@words) and solver.are_in_order(@matches)
@@ -88,6 +88,8 @@ pub fn Review.new(
   claim if succeeds {
     every found in result.matches { found.is_real(grid, result.words) }
   }
+
+  claim if succeeds { result.grid == grid }
 
   // No puzzle passes with an intended word left out: unless it's listed as missing, it's there.
   claim if succeeds {

@@ -13,8 +13,24 @@ pub spec fn Match.is_real(self, grid: Grid, words: [Word]) -> Bool {
     and @end.is_steps_from(@start, @direction, words[@word].size - 1)
 }
 
+pub spec fn Match.size(self) -> Int {
+  max(
+    max(@end.row - @start.row, @start.row - @end.row),
+    max(@end.column - @start.column, @start.column - @end.column),
+  ) + 1
+}
+
+pub spec fn Match.covers(self, cell: Cell) -> Bool { cell.is_on_run(@start, @direction, @size()) }
+
+pub proof fn size_is_the_words(found: Match, grid: Grid, words: [Word]) {
+  require found.is_real(grid, words)
+  claim found.size() == words[found.word].size
+}
+
 // Returns the cells from the start to the end.
 pub fn Match.cells(self) -> List<Cell> {
+  claim every cell: Cell { result.has(cell) == @covers(cell) }
+
   steps = max((@end.row - @start.row).abs(), (@end.column - @start.column).abs())
   List.filled_by(steps + 1, k => @start.moved(@direction, k))
 }
@@ -156,4 +172,39 @@ pub fn solve(grid: Grid, words: [Word]) -> List<Match> {
   }
 
   matches
+}
+
+// Matches are straight, so one that has both ends of another has the cells between them too.
+pub proof fn ends_give_all_cells(inner: Match, outer: Match, grid: Grid, words: [Word]) {
+  require inner.is_real(grid, words) and outer.covers(inner.start) and outer.covers(inner.end)
+  claim every cell: Cell {
+    if inner.covers(cell) { outer.covers(cell) }
+  }
+
+  size_is_the_words(inner, grid, words)
+  prove every a in 0..outer.size() {
+    every b in 0..outer.size() {
+      every k in 0..inner.size() {
+        every cell: Cell {
+          if inner.start.is_steps_from(outer.start, outer.direction, a)
+              and inner.end.is_steps_from(outer.start, outer.direction, b)
+              and cell.is_steps_from(inner.start, inner.direction, k) {
+            k <= max(b - a, a - b)
+              and cell.is_steps_from(
+                outer.start,
+                outer.direction,
+                if a <= b { a + k } else { a - k },
+              )
+          }
+        }
+      }
+    }
+  }
+}
+
+pub proof fn covers_its_ends(found: Match, grid: Grid, words: [Word]) {
+  require found.is_real(grid, words)
+  claim found.covers(found.start) and found.covers(found.end)
+
+  size_is_the_words(found, grid, words)
 }
