@@ -1,9 +1,10 @@
 // Chooses the filler cells to change, and their new letters, so that the banned words go.
 import ./coverage { Coverage }
-import ./grid { Cell, Grid }
+import ./grid { Cell, Direction, Grid }
 import ./review { Review }
 import ./solver { Match }
-import ./word_set { WordSet }
+import ./word_list { Word }
+import ./word_set { WordSet, is_clear }
 
 // `place` is the index of the place that it was chosen for, so an earlier change has a lower one.
 pub data Change { cell: Cell, letter: Char, place: Size }
@@ -18,8 +19,18 @@ fn letters_to_try(grid: Grid) -> List<Char> {
 // Puts the first of the letters in the cell that leaves no avoided word running through it. If
 // there's none, the grid stays as it was.
 fn put_safe_letter(edit grid: Grid, cell: Cell, letters: [Char], avoided: WordSet) -> Char? {
+  require grid.has(cell)
+  claim grid.differs_only_at(old grid, cell)
+  claim if result is some(letter) {
+    grid.letter(cell) == letter and is_clear(cell, grid, avoided.words)
+  } else {
+    grid.letter(cell) == (old grid).letter(cell)
+  }
+
   original = grid.letter(cell)
   for letter in letters {
+    invariant grid.differs_only_at(old grid, cell)
+
     grid.put(cell, letter)
     if not avoided.runs_through(grid, cell) { return letter }
   }
@@ -28,8 +39,64 @@ fn put_safe_letter(edit grid: Grid, cell: Cell, letters: [Char], avoided: WordSe
   none
 }
 
+// Whether `after` is `before` with these changes made.
+spec fn has_changes(after: Grid, before: Grid, changes: Map<Cell, Change>) -> Bool {
+  after.has_shape_of(before) and every cell: Cell {
+    if before.has(cell) {
+      after.letter(cell) == (changes.get(cell)?.letter else before.letter(cell))
+    }
+  }
+}
+
+// `after` has all the changes, and no banned or intended word runs through any of them.
+pub spec fn are_safe_in(after: Grid, changes: Map<Cell, Change>, review: Review) -> Bool {
+  has_changes(after, review.grid, changes) and every cell, _ in changes {
+    is_clear(cell, after, review.banned) and is_clear(cell, after, review.intended)
+  }
+}
+
+// Each change is to a filler cell of its own place, and no earlier change is to that place.
+pub spec fn are_for_places(
+  changes: Map<Cell, Change>,
+  places: [Match],
+  coverage: Coverage,
+  grid: Grid,
+) -> Bool {
+  every cell, change in changes {
+    change.cell == cell
+      and grid.has(cell)
+      and change.place < places.size
+      and places[change.place].covers(cell)
+      and not coverage.matches.any(found => found.covers(cell))
+      and every other, later in changes {
+        if other != cell and places[change.place].covers(other) { later.place > change.place }
+      }
+  }
+}
+
+// A new word would have to run through the changed cell, so a safe change spoils no earlier one.
+proof fn stays_clear(cell: Cell, before: Grid, after: Grid, changed: Cell, words: Set<Word>) {
+  require is_clear(cell, before, words) and after.differs_only_at(before, changed)
+  require is_clear(changed, after, words)
+    or (before.has(changed) and after.letter(changed) == before.letter(changed))
+  claim is_clear(cell, after, words)
+
+  prove every word in words {
+    every start: Cell {
+      every direction: Direction {
+        if after.spells(word, start, direction) { before.spells(word, start, direction) }
+      }
+    }
+  } by {
+    grid.word_stays(after, before, word, start, direction)
+  }
+}
+
 // Returns each change by its cell.
 pub fn choose(review: Review, coverage: Coverage, places: [Match]) -> Map<Cell, Change> {
+  claim are_for_places(result, places, coverage, review.grid)
+  claim any after: Grid { are_safe_in(after, result, review) }
+
   letters = letters_to_try(review.grid)
   avoided = WordSet(review.banned.union(review.intended))
   var grid = copy review.grid, changes = Map<Cell, Change>()
@@ -38,11 +105,29 @@ pub fn choose(review: Review, coverage: Coverage, places: [Match]) -> Map<Cell, 
   // changes.
   var stuck = Set<Cell>()
   for place, found in places {
+    invariant has_changes(grid, review.grid, changes)
+      and are_for_places(changes, places, coverage, review.grid)
+    invariant every cell, change in changes {
+      change.place < place and is_clear(cell, grid, avoided.words)
+    }
+
     cells = found.cells()
     if cells.any(cell => changes.has(cell)) { continue }
     for cell in cells {
+      invariant has_changes(grid, review.grid, changes)
+        and are_for_places(changes, places, coverage, review.grid)
+      invariant every other, change in changes {
+        change.place < place and not found.covers(other) and is_clear(other, grid, avoided.words)
+      }
+
       if not coverage.is_filler(cell) or stuck.has(cell) { continue }
-      letter = put_safe_letter(edit grid, cell, letters, avoided) else {
+      spec before = grid
+      safe = put_safe_letter(edit grid, cell, letters, avoided)
+      prove every other, _ in changes { is_clear(other, grid, avoided.words) } by {
+        stays_clear(other, before, grid, cell, avoided.words)
+      }
+
+      letter = safe else {
         stuck.add(cell)
         continue
       }

@@ -1,9 +1,12 @@
 // Lists the places where a banned word is hidden, and says what to do about each.
-import ./changes { Change }
+part proofs/findings
+
+import ./changes { Change, are_for_places, are_safe_in }
 import ./coverage { Coverage }
-import ./grid { Cell }
+import ./grid { Cell, Direction, Grid }
 import ./review { Review }
 import ./solver { Match, Place, have_same_cells }
+import ./word_list { Word }
 
 pub type Advice = inside(Match) | change(Change) | no_filler | no_safe_change
 
@@ -85,6 +88,15 @@ fn advice_for(
     not any outer in review.matches { is_inside(found, outer, review) }
   }
 
+  claim if result is :change(change) {
+    any cell, own in chosen { own == change and found.covers(cell) }
+      and every cell, other in chosen {
+        if found.covers(cell) { change.place <= other.place }
+      }
+  } else {
+    result is :inside(_) or every cell, _ in chosen { not found.covers(cell) }
+  }
+
   proof solver.covers_its_ends(found, review.grid, review.words)
   is_intended = review.intended.has(review.words[found.word])
   if not is_intended and coverage.around(found) is some(outer) {
@@ -96,6 +108,58 @@ fn advice_for(
   own_changes = cells.filter_map(cell => chosen.get(cell))
   if own_changes.min_by(change => change.place) is some(earliest) { return :change(earliest) }
   if cells.any(cell => coverage.is_filler(cell)) { :no_safe_change } else { :no_filler }
+}
+
+spec fn Finding.advises(self, cell: Cell, letter: Char) -> Bool {
+  @advice is some(:change(change)) and change.cell == cell and change.letter == letter
+}
+
+// Whether `after` is what the setter has once she's made every advised change to `before`.
+spec fn follows_advice(after: Grid, before: Grid, findings: [Finding]) -> Bool {
+  after.has_shape_of(before)
+    and every finding in findings {
+      if finding.advice is some(:change(change)) {
+        after.has(change.cell) and after.letter(change.cell) == change.letter
+      }
+    }
+    and every cell: Cell {
+      if after.has(cell) and after.letter(cell) != before.letter(cell) {
+        findings.any(finding => finding.advises(cell, after.letter(cell)))
+      }
+    }
+}
+
+spec fn changed_places_are_gone(after: Grid, review: Review, findings: [Finding]) -> Bool {
+  every finding in findings {
+    found = finding.found
+    if finding.advice is some(:change(_)) {
+      not after.spells(review.words[found.word], found.start, found.direction)
+    }
+  }
+}
+
+spec fn has_no_new_place(after: Grid, before: Grid, words: Set<Word>) -> Bool {
+  every word in words {
+    every start: Cell {
+      every direction: Direction {
+        if after.spells(word, start, direction) { before.spells(word, start, direction) }
+      }
+    }
+  }
+}
+
+spec fn keeps_intended_matches(after: Grid, review: Review) -> Bool {
+  every found in review.matches {
+    word = review.words[found.word]
+    if review.intended.has(word) { after.spells(word, found.start, found.direction) }
+  }
+}
+
+spec fn is_repaired(after: Grid, review: Review, findings: [Finding]) -> Bool {
+  changed_places_are_gone(after, review, findings)
+    and has_no_new_place(after, review.grid, review.banned)
+    and has_no_new_place(after, review.grid, review.intended)
+    and keeps_intended_matches(after, review)
 }
 
 pub fn find(review: Review) -> List<Finding> {
@@ -112,6 +176,11 @@ pub fn find(review: Review) -> List<Finding> {
     }
   }
 
+  // The changes can all be made together, and then they do what they're meant to.
+  claim any after: Grid {
+    follows_advice(after, review.grid, result) and is_repaired(after, review, result)
+  }
+
   places = banned_places(review)
   if places.is_empty() or review.intended.is_empty() {
     return places.map(found => Finding { found, advice: none })
@@ -119,5 +188,19 @@ pub fn find(review: Review) -> List<Finding> {
 
   coverage = Coverage(review)
   chosen = changes.choose(review, coverage, places)
-  places.map(found => Finding { found, advice: advice_for(review, coverage, chosen, found) })
+  findings =
+    places.map(found => Finding { found, advice: advice_for(review, coverage, chosen, found) })
+
+  // No change goes unsaid, since each is the earliest in the place that it was chosen for.
+  prove every cell, change in chosen { findings[change.place].advises(cell, change.letter) }
+  prove shows_all(findings, chosen)
+  prove every after: Grid {
+    if are_safe_in(after, chosen, review) {
+      follows_advice(after, review.grid, findings) and is_repaired(after, review, findings)
+    }
+  } by {
+    changes_repair(after, review, coverage, places, chosen, findings)
+  }
+
+  findings
 }

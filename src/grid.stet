@@ -64,8 +64,19 @@ pub fn Grid.letter(self, cell: Cell) -> Char {
   @rows[cell.row][cell.column]
 }
 
+pub spec fn Grid.has_shape_of(self, other: Grid) -> Bool {
+  @rows.size == other.rows.size and @width == other.width
+}
+
+pub spec fn Grid.differs_only_at(self, other: Grid, changed: Cell) -> Bool {
+  @has_shape_of(other) and every cell: Cell {
+    if @has(cell) and cell != changed { @letter(cell) == other.letter(cell) }
+  }
+}
+
 pub fn Grid.put(edit self, cell: Cell, letter: Char) {
   require @has(cell)
+  claim @differs_only_at(old self, cell) and @letter(cell) == letter
 
   @rows[cell.row][cell.column] = letter
 }
@@ -77,6 +88,34 @@ pub spec fn Grid.spells(self, word: [Char], start: Cell, direction: Direction) -
     row = start.row + k * direction.row_step
     column = start.column + k * direction.column_step
     0 <= row < @rows.size and 0 <= column < @rows[row].size and @rows[row][column] == word[k]
+  }
+}
+
+// A word is still there if none of its own cells has changed.
+pub proof fn word_stays(from: Grid, to: Grid, word: [Char], start: Cell, direction: Direction) {
+  require from.has_shape_of(to) and from.spells(word, start, direction)
+  require every cell: Cell {
+    if from.has(cell) and cell.is_on_run(start, direction, word.size) {
+      from.letter(cell) == to.letter(cell)
+    }
+  }
+
+  claim to.spells(word, start, direction)
+
+  prove every k in 0..word.size {
+    row = start.row + k * direction.row_step
+    column = start.column + k * direction.column_step
+    0 <= row < to.rows.size and 0 <= column < to.rows[row].size and to.rows[row][column] == word[k]
+  } by {
+    cell = Cell {
+      row: start.row + k * direction.row_step,
+      column: start.column + k * direction.column_step,
+    }
+
+    prove cell.is_steps_from(start, direction, k)
+      and from.has(cell)
+      and from.letter(cell) == word[k]
+    prove to.letter(cell) == word[k]
   }
 }
 

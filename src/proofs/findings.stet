@@ -1,0 +1,57 @@
+// Why the advised changes repair a puzzle.
+part of findings
+
+// The findings advise the chosen changes, and no others.
+spec fn shows_all(findings: [Finding], chosen: Map<Cell, Change>) -> Bool {
+  every finding in findings {
+    if finding.advice is some(:change(change)) {
+      chosen.get(change.cell) == change and finding.found.covers(change.cell)
+    }
+  }
+    and every cell, change in chosen {
+      findings.any(finding => finding.advises(cell, change.letter))
+    }
+}
+
+proof fn changes_repair(
+  after: Grid,
+  review: Review,
+  coverage: Coverage,
+  places: [Match],
+  chosen: Map<Cell, Change>,
+  findings: [Finding],
+) {
+  require coverage.is_of(review) and are_for_places(chosen, places, coverage, review.grid)
+  require shows_all(findings, chosen)
+  require every finding in findings {
+    review.matches.has(finding.found) and review.banned.has(review.words[finding.found.word])
+  }
+
+  require are_safe_in(after, chosen, review)
+  claim follows_advice(after, review.grid, findings) and is_repaired(after, review, findings)
+
+  prove every found in review.matches { found.size() == review.words[found.word].size } by {
+    solver.size_is_the_words(found, review.grid, review.words)
+  }
+
+  prove every word: Word {
+    every start: Cell {
+      every direction: Direction {
+        if (review.banned.has(word) or review.intended.has(word))
+            and after.spells(word, start, direction) {
+          review.grid.spells(word, start, direction)
+        }
+      }
+    }
+  } by {
+    grid.word_stays(after, review.grid, word, start, direction)
+  }
+
+  prove every found in review.matches {
+    if review.intended.has(review.words[found.word]) {
+      after.spells(review.words[found.word], found.start, found.direction)
+    }
+  } by {
+    grid.word_stays(review.grid, after, review.words[found.word], found.start, found.direction)
+  }
+}
