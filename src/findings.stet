@@ -162,8 +162,32 @@ spec fn is_repaired(after: Grid, review: Review, findings: [Finding]) -> Bool {
     and keeps_intended_matches(after, review)
 }
 
+// Wherever this word can be read, one of the places has it in those cells, from one end or the
+// other.
+spec fn lists_all(places: [Match], review: Review, word: Word) -> Bool {
+  every start: Cell {
+    every direction: Direction {
+      if review.grid.spells(word, start, direction) {
+        any found in places {
+          review.words[found.word] == word
+            and ((found.start == start and found.end.is_steps_from(start, direction, word.size - 1))
+              or (found.end == start
+                and found.start.is_steps_from(start, direction, word.size - 1)))
+        }
+      }
+    }
+  }
+}
+
 pub fn find(review: Review) -> List<Finding> {
   claim lists_each_place_once(result.map(finding => finding.found), review)
+
+  // No banned word goes to print unseen. `Review.new` claims when the table has all of its matches.
+  claim every word in review.banned {
+    if review.reports_all(review.grid, word) {
+      lists_all(result.map(finding => finding.found), review, word)
+    }
+  }
 
   // A banned word is let off exactly when it isn't intended, and is all inside a word that is.
   claim every finding in result {
@@ -182,6 +206,7 @@ pub fn find(review: Review) -> List<Finding> {
   }
 
   places = banned_places(review)
+  proof hidden_words_are_listed(places, review)
   if places.is_empty() or review.intended.is_empty() {
     return places.map(found => Finding { found, advice: none })
   }

@@ -66,7 +66,7 @@ fn missing_entries(intended: [Entry], words: [Word], matches: [Match]) -> List<E
 }
 
 // There's a match for every place where this word can be read.
-spec fn Review.reports_all(self, grid: Grid, word: Word) -> Bool {
+pub spec fn Review.reports_all(self, grid: Grid, word: Word) -> Bool {
   every start: Cell {
     every direction: Direction {
       if grid.spells(word, start, direction) {
@@ -148,5 +148,36 @@ pub fn Review.new(
     intended: Set.of(spellings_of(intended)),
     banned: Set.of(spellings_of(banned)),
     missing,
+  }
+}
+
+spec fn Review.has_matches_of(self, other: Review) -> Bool {
+  every theirs in other.matches {
+    any found in @matches {
+      @words[found.word] == other.words[theirs.word]
+        and found.start == theirs.start
+        and found.direction == theirs.direction
+    }
+  }
+}
+
+spec fn Review.has_missing_of(self, other: Review) -> Bool {
+  every entry in other.missing { @missing.any(listed => listed.word == entry.word) }
+}
+
+// A banned list takes no match out of the table, and doesn't change which words are missing.
+pub proof fn banned_list_only_adds(
+  grid: Grid,
+  dictionary: [Entry],
+  intended: [Entry],
+  banned: [Entry],
+) {
+  claim if Review(grid, dictionary, intended, []) returns plain {
+    if Review(grid, dictionary, intended, banned) returns full {
+      if solver.search_is_complete(grid, plain.words)
+          and solver.search_is_complete(grid, full.words) {
+        full.has_matches_of(plain) and full.has_missing_of(plain) and plain.has_missing_of(full)
+      }
+    }
   }
 }

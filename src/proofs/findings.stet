@@ -1,4 +1,4 @@
-// Why the advised changes repair a puzzle.
+// Why every banned word is listed, and the advised changes repair a puzzle.
 part of findings
 
 // The findings advise the chosen changes, and no others.
@@ -53,5 +53,12 @@ proof fn changes_repair(
     }
   } by {
     grid.word_stays(review.grid, after, review.words[found.word], found.start, found.direction)
+  }
+}
+
+proof fn hidden_words_are_listed(places: [Match], review: Review) {
+  require lists_each_place_once(places, review)
+  claim every word in review.banned {
+    if review.reports_all(review.grid, word) { lists_all(places, review, word) }
   }
 }
