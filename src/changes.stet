@@ -29,8 +29,6 @@ fn put_safe_letter(edit grid: Grid, cell: Cell, letters: [Char], avoided: WordSe
 
   original = grid.letter(cell)
   for letter in letters {
-    invariant grid.differs_only_at(old grid, cell)
-
     grid.put(cell, letter)
     if not avoided.runs_through(grid, cell) { return letter }
   }

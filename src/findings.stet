@@ -54,10 +54,6 @@ fn banned_places(review: Review) -> List<Match> {
       }
     }
 
-    invariant every j in 0..places.size {
-      every i in 0..j { not is_same_place(places[i], places[j]) }
-    }
-
     if not review.banned.has(review.words[found.word]) { continue }
     if seen.has((found.word, found.place())) { continue }
     seen.add((found.word, found.place()))

@@ -181,7 +181,7 @@ pub proof fn ends_give_all_cells(inner: Match, outer: Match, grid: Grid, words: 
     if inner.covers(cell) { outer.covers(cell) }
   }
 
-  size_is_the_words(inner, grid, words)
+  // The inner match runs along the outer one, forwards from its a-th cell or backwards.
   prove every a in 0..outer.size() {
     every b in 0..outer.size() {
       every k in 0..inner.size() {
@@ -205,6 +205,4 @@ pub proof fn ends_give_all_cells(inner: Match, outer: Match, grid: Grid, words: 
 pub proof fn covers_its_ends(found: Match, grid: Grid, words: [Word]) {
   require found.is_real(grid, words)
   claim found.covers(found.start) and found.covers(found.end)
-
-  size_is_the_words(found, grid, words)
 }
