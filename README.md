@@ -2,7 +2,8 @@
 
 Checks a word search before it goes to print. It lists every dictionary word that's hidden in the
 grid, in all eight directions, so that you can spot the rude ones. Given the words that you meant to
-hide, it also says which are missing, and which are there more than once.
+hide, it also says which are missing, and which are there more than once. Given a list of
+banned words, it says where each is hidden, and which letter to change.
 
 ## Running it
 
@@ -36,10 +37,41 @@ It prints:
   is SS, a ligature from U+FB00 to U+FB06 is its letters, and ʼ (U+02BC) is left out. So `Straße` is
   found in STRAßE and in STRASSE. A grid's cell is never spelled out, so `Masse` isn't found in MAßE.
 - Files are UTF-8. Case is ignored, but accents count.
-- It exits with 0, with 1 if an intended word is missing, or with 2 if it can't use its input. Any
-  other code means that the report is incomplete.
+- It exits with 0, with 1 if an intended word is missing, with 2 if it can't use its input, or with 3
+  for a banned word, as below. Any other code means that the report is incomplete.
 
-A printed puzzle and 100,000 words take about a quarter of a second.
+A printed puzzle and 100,000 words take about a quarter of a second, and 2,000 banned words add little.
+
+## Banned words
+
+`--banned FILE`, or `-b FILE`, is a list of words that mustn't be in the puzzle. They needn't be in the
+dictionary, and both spellings of an entry are banned. A list with no usable words is refused.
+
+    printf 'PARCEL\nXXXCOW\nDAMNXX\nSOXXXX\nSXWXXX\n' > grid.txt
+    printf 'parcel\ncow\n' > intended.txt
+    printf 'damn\ncrap\nass\n' > banned.txt
+    out/wordsearch grid.txt dictionary.txt --intended intended.txt --banned banned.txt
+
+The table marks them `(banned)`, and the report ends with `No banned word is hidden.` or:
+
+    Banned words that are hidden:
+      CRAP, r1c4 to r1c1: inside PARCEL
+      DAMN, r3c1 to r3c4: change r3c1 to E
+
+| Advice | Meaning |
+|-|-|
+| `inside PARCEL` | The word isn't intended, but all its cells are in that intended word. |
+| `change r3c1 to E` | That cell is filler, which no intended word uses. The new letter is one that the grid already has. |
+| `no filler to change` | Intended words use all of its cells. |
+| `no safe change` | Each letter that was tried left a banned or an intended word in that cell. |
+
+The changes are chosen together, so make all of them. No file is written, and the rest of the report
+is about the grid as you gave it. A change may make or remove a word that's only in the dictionary, so
+check the puzzle again afterwards. With no intended words, the places are listed without advice.
+
+The exit code is 3 if any place is listed without `inside`, even if an intended word is missing too.
+
+Choosing changes is slow in a huge grid whose intended or banned words have hundreds of letters.
 
 ## Limits
 
@@ -74,14 +106,22 @@ were read, and stop before the report is printed.
 - The longest words come first, and words of one length are in the order of their characters' codes.
 - An intended entry that isn't listed as missing really is in the grid, in one of its spellings. Only
   intended entries are listed as missing, and none twice.
-- The intended words are exactly the spellings of the intended entries.
+- The intended words are exactly the spellings of the intended entries, and likewise the banned words.
 - An intended word is a duplicate exactly when its matches are in more than one set of cells, and its
   count of places is the number of those sets.
+- The last section lists each place where the table has a banned word once, and nothing else.
+- A place is `inside` exactly when its word isn't intended and one match of an intended word has all
+  its cells. The match that's named is such a one.
+- The advised changes can all be made together. That removes every place that was given one, puts no
+  banned or intended word anywhere new, and leaves every match of an intended word in place.
 
 **Proved, provided that the search overlooks nothing in the eight texts:**
-- Wherever an entry of either list is hidden, in either spelling and any of the eight directions, it
+- Wherever an entry of any list is hidden, in either spelling and any of the eight directions, it
   has a match.
 - An entry that's listed as missing is nowhere in the grid, in either spelling.
+- Wherever a banned word is hidden, in either spelling, the last section lists that place. Every place
+  of an intended word has a match, so the changes leave them all.
+- A banned list takes no match out of the table, and doesn't change which words are missing.
 
 **Only tested:**
 - That the search overlooks nothing in a text, including the step from the library's byte offsets to
@@ -91,8 +131,13 @@ were read, and stop before the report is printed.
 - Reading the files, and ignoring case, which are tried for every letter, in either case, and every
   kind of line end. That includes working out an entry's second spelling, and that tabs and line ends
   give the same report.
+- That a change is advised whenever the rules give one, and which it is. That includes when a line says
+  `no filler to change` or `no safe change`, which match `inside` names, and the order of the lines.
+- That a changed letter reads back the same from its capital, which is tried for every letter.
+- That a banned list doesn't change the duplicates, and that one with no usable words is refused.
 - The order and spelling of the missing words, that a duplicate is listed once, the exit codes, and
   printing the report, including its names for cells and directions.
 
 Whole reports are compared with a plain walk of the grid, on generated puzzles and with 100,000
-words.
+words. The advice is compared with searching the whole grid again for each change, on small puzzles.
+On large ones, with 2,000 banned words, the changes are made and the grid is walked again.
