@@ -1,16 +1,20 @@
 # Notes
 
 ## Open questions
-- **Should changes be advised while an intended word is missing?** For now they are, even if every
-  intended word is missing or can't be found. A word that's in the grid with a typing mistake has no
-  match, so its cells count as filler, and a change may land on one of them.
+- **Should `--shortest` leave out short intended and banned words altogether?** Its ticket leaves short
+  words out "as if they had never been listed", but that would break rules 5, 8 and 9. With `-s 4`, a
+  puzzle that hides ASS or lacks CAT would pass, and a change could spoil COW. So for now those rules
+  win: such words leave the table and the duplicates, and are still checked in every other way.
+- **Should a short intended word that's hidden twice be pointed out all the same?** For now it isn't,
+  as the ticket says, since no rule below asks for it.
 
 ## Rules that must always hold
 1. A reported word's letters are exactly the grid's letters from its start cell to its end cell, in
    its direction.
 2. No reported word wraps from one line of the grid to the next.
 3. No hidden word is overlooked, in either spelling or any of the eight directions, even where words
-   overlap.
+   overlap. With `--shortest N`, that holds for words of N letters or more, whose lines in the table
+   have the same cells, directions and order as without it.
 4. Each word, start cell and direction is reported once, so no line of the table appears twice.
 5. An intended entry is listed as missing exactly when neither spelling is anywhere in the grid.
 6. Upper and lower case make no difference to what's found.
@@ -20,6 +24,7 @@
    and leaves the intended words exactly where they were.
 10. A banned list never takes a match out of the table, nor changes which intended words are missing
     or duplicated.
+11. `--shortest 1` gives the same report and exit code as leaving the option out.
 
 ## Other rules
 - A cell holds one Unicode letter, of any alphabet, typed as one character or as a letter and its
@@ -66,3 +71,7 @@
   4. `no safe change`.
 - With no intended words, whether the list is left out or empty, there are no changes and no advice.
 - The exit code is 3 if any place is listed without `inside`, even if an intended word is missing too.
+- Changes are advised even while an intended word is missing.
+- `--shortest` doesn't change the warnings, the missing words, the last section or the exit code. So
+  a list with only short words isn't an empty one, and "the table" in the rules for the last section
+  means the table without the option.
