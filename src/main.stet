@@ -16,10 +16,18 @@ data Options {
   intended: cli.File?,  // the words that were meant to be hidden; exits with 1 if any is missing
   // the words that mustn't be hidden; exits with 3 if any is, unless inside an intended one
   banned: cli.File?,
+  // leave out words of fewer than N letters; missing and banned words are still reported
+  shortest: Shortest = 1,
 }
 
+type Shortest = Int where 1 <= it <= 1000
+
 Options is cli.Cli {
-  grid as "GRID", words as "WORDS", intended as "-i --intended FILE", banned as "-b --banned FILE"
+  grid as "GRID",
+  words as "WORDS",
+  intended as "-i --intended FILE",
+  banned as "-b --banned FILE",
+  shortest as "-s --shortest N"
 }
 
 type BadInput { message: Text }
@@ -65,7 +73,7 @@ fn review_files(options: Options) -> Review {
   dictionary = read_word_list(options.words)
   intended: List<Entry> = if options.intended is some(file) { read_word_list(file) } else { [] }
   banned: List<Entry> = if options.banned is some(file) { read_banned_list(file) } else { [] }
-  Review(puzzle, dictionary, intended, banned) catch TooManyWords {} {
+  Review(puzzle, dictionary, intended, banned, options.shortest) catch TooManyWords {} {
     fail BadInput { message: "the word list is too large to search in four gigabytes" }
   }
 }

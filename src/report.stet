@@ -6,6 +6,7 @@ import ./findings { Advice, Finding }
 import ./grid { Cell }
 import ./letters
 import ./review { Review }
+import ./solver { Match }
 
 // People count rows and columns from 1.
 fn cell_name(cell: Cell) -> Text { "r{cell.row + 1}c{cell.column + 1}" }
@@ -18,10 +19,10 @@ table line_ending(is_intended: Bool, is_banned: Bool) -> Str {
 }
 
 // A large grid has millions of matches, so each line is written as it's made.
-fn write_matches<E>(review: Review, add: fn([u8]) fails E) {
+fn write_matches<E>(review: Review, matches: [Match], add: fn([u8]) fails E) {
   names = review.words.map(word => letters.capitals(word))
   var word_width = "Word".size, cell_width = "Start".size
-  for found in review.matches {
+  for found in matches {
     word_width = max(word_width, unicode.display_width(names[found.word]))
     cell_width = max(cell_width, max(cell_name(found.start).size, cell_name(found.end).size))
   }
@@ -29,7 +30,7 @@ fn write_matches<E>(review: Review, add: fn([u8]) fails E) {
   add(
     "{"Word".pad_end(word_width)}  {"Start".pad_end(cell_width)}  {"End".pad_end(cell_width)}  Direction\n"
   )
-  for found in review.matches {
+  for found in matches {
     word = unicode.pad_end(names[found.word], word_width)
     start = cell_name(found.start).pad_end(cell_width)
     end = cell_name(found.end).pad_end(cell_width)
@@ -40,7 +41,7 @@ fn write_matches<E>(review: Review, add: fn([u8]) fails E) {
 }
 
 fn write_duplicates<E>(review: Review, add: fn([u8]) fails E) {
-  repeated = duplicates.find(review)
+  repeated = duplicates.find(review).filter(duplicate => review.shows(duplicate.word))
   if repeated.is_empty() { return }
   add("\nIntended words that are hidden more than once:\n")
   for duplicate in repeated {
@@ -84,7 +85,13 @@ fn write_banned<E>(review: Review, hidden: [Finding], add: fn([u8]) fails E) {
 }
 
 pub fn write<E>(review: Review, hidden: [Finding], add: fn([u8]) fails E) {
-  if review.matches.is_empty() { add("No words were found.\n") } else { write_matches(review, add) }
+  matches = review.table_matches()
+  if matches.is_empty() {
+    add("No words were found.\n")
+  } else {
+    write_matches(review, matches, add)
+  }
+
   write_duplicates(review, add)
   if not review.intended.is_empty() { write_missing(review, add) }
   if not review.banned.is_empty() { write_banned(review, hidden, add) }

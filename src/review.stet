@@ -12,6 +12,7 @@ pub type Review {
   pub readonly intended: Set<Word>,
   pub readonly banned: Set<Word>,
   pub readonly missing: List<Entry>,
+  pub readonly shortest: Int,
 }
   claim every found in @matches { found.is_real(@grid, @words) }
   claim @words.all_distinct(word => word) and solver.has_no_repeats(@matches, @words)
@@ -84,6 +85,7 @@ pub fn Review.new(
   dictionary: [Entry],
   intended: [Entry],
   banned: [Entry] = [],
+  shortest: Int = 1,
 ) -> Review {
   claim if succeeds {
     every found in result.matches { found.is_real(grid, result.words) }
@@ -148,7 +150,15 @@ pub fn Review.new(
     intended: Set.of(spellings_of(intended)),
     banned: Set.of(spellings_of(banned)),
     missing,
+    shortest,
   }
+}
+
+pub fn Review.shows(self, word: Word) -> Bool { word.size >= @shortest }
+
+// The longest words come first, so the table is the start of the matches, and needs no copy.
+pub fn Review.table_matches(self) -> [Match] {
+  @matches[..@matches.partition_point(found => @shows(@words[found.word]))]
 }
 
 spec fn Review.has_matches_of(self, other: Review) -> Bool {
