@@ -3,12 +3,19 @@
 import random
 import ./word_list
 
-fn report_on(rows: Str, dictionary: Str, intended: Str, banned: Str = "") -> Text {
+fn report_on(
+  rows: Str,
+  dictionary: Str,
+  intended: Str,
+  banned: Str = "",
+  shortest: Int = 1,
+) -> Text {
   reviewed = Review(
     grid.parse(rows),
     word_list.parse(dictionary),
     word_list.parse(intended),
     word_list.parse(banned),
+    shortest,
   )
   var printed = List<u8>()
   write(reviewed, findings.find(reviewed), bytes => printed.extend(bytes))
@@ -162,9 +169,11 @@ fn model(
   dictionary: [Spelling],
   intended: [Spelling],
   banned: [Spelling],
+  shortest: Int = 1,
 ) -> Text {
   var lines = "", repeated = ""
   for word in words_in_order(dictionary + intended + banned) {
+    if word.char_count() < shortest { continue }
     is_intended = intended.any(spelling => words_of(spelling).has(word))
     var marks = List<Text>()
     if is_intended { marks.push("intended") }
@@ -229,23 +238,30 @@ fn printed_for(
   dictionary: [Spelling],
   intended: [Spelling],
   banned: [Spelling],
+  shortest: Int = 1,
 ) -> Text {
   report_on(
     rows.map(row => typed(row, " ")).join("\n"),
     dictionary.map(spelling => typed(spelling, "")).join("\n"),
     intended.map(spelling => typed(spelling, "-")).join("\n"),
     banned.map(spelling => typed(spelling, "")).join("\t"),
+    shortest,
   )
 }
 
-fn compare_with_model(puzzle: Puzzle, alphabet: [Letter; 3], banned_keys: [Keypresses] = []) {
+fn compare_with_model(
+  puzzle: Puzzle,
+  alphabet: [Letter; 3],
+  banned_keys: [Keypresses] = [],
+  shortest: Int = 1,
+) {
   cells = letters_of(puzzle.cells, alphabet)
   rows = List.filled_by(puzzle.height, row => copy cells[row * 4..row * 4 + puzzle.width])
   dictionary: List<Spelling> = puzzle.dictionary.map(keys => letters_of(keys, alphabet))
   intended: List<Spelling> = puzzle.intended.map(keys => letters_of(keys, alphabet))
   banned: List<Spelling> = banned_keys.map(keys => letters_of(keys, alphabet))
-  expect printed_for(rows, dictionary, intended, banned)
-    == model(rows, dictionary, intended, banned)
+  expect printed_for(rows, dictionary, intended, banned, shortest)
+    == model(rows, dictionary, intended, banned, shortest)
 }
 
 test "the whole report agrees with walking the grid, in any mix of case" (puzzle: Puzzle) {
@@ -265,6 +281,18 @@ test "the whole report agrees with walking the grid, with a banned list" (
 ) {
   compare_with_model(puzzle, [:a, :e_acute, :sigma], banned)
   compare_with_model(puzzle, [:s, :sharp_s, :apostrophe], banned)
+}
+
+// No word of five letters fits in these grids.
+type Shortest = Int where 1 <= it <= 5
+
+test "the whole report agrees with walking the grid, without the short words" (
+  puzzle: Puzzle,
+  banned: Entries,
+  shortest: Shortest,
+) {
+  compare_with_model(puzzle, [:a, :e_acute, :sigma], [], shortest)
+  compare_with_model(puzzle, [:s, :sharp_s, :apostrophe], banned, shortest)
 }
 
 // Generated puzzles seldom have much filler, so these have few intended words, and short banned
@@ -343,6 +371,25 @@ test "a banned list only adds to the report" {
   table_lines = with_banned[0].replace(" (banned)", "").replace(", banned)", ")")
   expect plain[0].lines()[1..].all(line => table_lines.lines().has(line))
   expect with_banned[1..with_banned.size - 1] == plain[1..].map(section => section.trim_end())
+}
+
+fn table_lines_of(report: Str) -> List<Text> {
+  report.cut_text("\n\n").0.lines()[1..].map(line => copy line)
+}
+
+fn last_two_sections(report: Str) -> Text {
+  report.split_text("\n\n").list().last_items(2).join("\n\n")
+}
+
+test "leaving out short words keeps the longer ones' lines, the missing words and the advice" {
+  set_time_limit(120s)
+  Drawn { rows, dictionary, intended, banned } = draw(u64(each(0..200)))
+  shortest = each(3, 4)
+  full = printed_for(rows, dictionary, intended, banned)
+  cut = printed_for(rows, dictionary, intended, banned, shortest)
+  expect table_lines_of(cut)
+    == table_lines_of(full).filter(line => line.cut(' ').0.char_count() >= shortest)
+  expect last_two_sections(cut) == last_two_sections(full)
 }
 
 type Piece = word(Spelling) | other(Text) | space | accent | tab | line_end
