@@ -79,7 +79,8 @@ pub spec fn Review.reports_all(self, grid: Grid, word: Word) -> Bool {
   }
 }
 
-// The intended and the banned words are searched for too, whether or not the dictionary has them.
+// The intended and the banned words are searched for too, whether or not the dictionary has them,
+// and however short they are.
 pub fn Review.new(
   grid: Grid,
   dictionary: [Entry],
@@ -103,12 +104,20 @@ pub fn Review.new(
     }
   }
 
-  // No rude word goes to print unseen: wherever a word of any list is hidden, in either
-  // spelling, it's reported.
+  // No rude word goes to print unseen: wherever an intended or a banned word is hidden, in either
+  // spelling, it has a match. So does a dictionary's word, if it's long enough.
   claim if succeeds and solver.search_is_complete(grid, result.words) {
-    every entry in dictionary + intended + banned {
+    every entry in intended + banned {
       every word: Word {
         if entry.has_spelling(word) { result.reports_all(grid, word) }
+      }
+    }
+  }
+
+  claim if succeeds and solver.search_is_complete(grid, result.words) {
+    every entry in dictionary {
+      every word: Word {
+        if entry.has_spelling(word) and word.size >= shortest { result.reports_all(grid, word) }
       }
     }
   }
@@ -140,7 +149,8 @@ pub fn Review.new(
     }
   }
 
-  words = vocabulary.words_to_seek(grid, spellings_of(dictionary + intended + banned))
+  long_enough = spellings_of(dictionary).filter(word => word.size >= shortest)
+  words = vocabulary.words_to_seek(grid, long_enough + spellings_of(intended + banned))
   matches = solver.solve(grid, words)
   missing = missing_entries(intended, words, matches)
   Review {

@@ -63,3 +63,12 @@ assert duplicates.splitlines() == ["Intended words that are hidden more than onc
     f"  {word}, in {len(places[word])} places" for word in repeated
 ], duplicates
 assert missing == f"Intended words that are missing:\n  {wrapped}\n", missing
+
+# The repeated words are all short, so there are no duplicates left.
+run = subprocess.run(command + ["-s", "4"], capture_output=True, encoding="utf-8", timeout=60)
+assert (run.returncode, run.stderr) == (1, ""), (run.returncode, run.stderr)
+table, still_missing = run.stdout.split("\n\n")
+long_enough = [line for line in expected if len(line[0]) >= 4]
+assert len(long_enough) > 1_000
+assert [line.split() for line in table.splitlines()[1:]] == long_enough
+assert still_missing == missing, still_missing

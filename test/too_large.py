@@ -19,3 +19,8 @@ command = [os.environ["PROGRAM"], "grid", "words"]
 run = subprocess.run(command, capture_output=True, encoding="utf-8", timeout=60)
 refusal = "wordsearch: the word list is too large to search in four gigabytes\n"
 assert (run.returncode, run.stdout, run.stderr) == (2, "", refusal), run
+
+# Words that are left out take no room.
+command += ["--shortest", str(SIZE + 1)]
+run = subprocess.run(command, capture_output=True, encoding="utf-8", timeout=60)
+assert (run.returncode, run.stdout, run.stderr) == (0, "No words were found.\n", ""), run
