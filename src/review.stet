@@ -92,7 +92,7 @@ pub fn Review.new(
     every found in result.matches { found.is_real(grid, result.words) }
   }
 
-  claim if succeeds { result.grid == grid }
+  claim if succeeds { result.grid == grid and result.shortest == shortest }
 
   // No puzzle passes with an intended word left out: unless it's listed as missing, it's there.
   claim if succeeds {
@@ -142,10 +142,11 @@ pub fn Review.new(
     }
   }
 
-  // Only words from the lists are reported.
+  // Only words from the lists are reported, and no short one that's only in the dictionary.
   claim if succeeds {
     every word in result.words {
-      (dictionary + intended + banned).any(entry => entry.has_spelling(word))
+      (intended + banned).any(entry => entry.has_spelling(word))
+        or (word.size >= shortest and dictionary.any(entry => entry.has_spelling(word)))
     }
   }
 
@@ -168,12 +169,20 @@ pub fn Review.shows(self, word: Word) -> Bool { word.size >= @shortest }
 
 // The longest words come first, so the table is the start of the matches, and needs no copy.
 pub fn Review.table_matches(self) -> [Match] {
-  @matches[..@matches.partition_point(found => @shows(@words[found.word]))]
+  claim result == @matches.filter(found => @words[found.word].size >= @shortest)
+
+  proof vocabulary.longest_come_first(@words)
+  count = @matches.partition_point(found => @shows(@words[found.word]))
+  prove @matches == @matches[..count] + @matches[count..]
+  proof filter_all(@matches[..count], found => @words[found.word].size >= @shortest)
+  proof filter_none(@matches[count..], found => @words[found.word].size >= @shortest)
+  @matches[..count]
 }
 
-spec fn Review.has_matches_of(self, other: Review) -> Bool {
+// This has each match that the other has of a word of `shortest` letters or more.
+spec fn Review.has_matches_of(self, other: Review, shortest: Int) -> Bool {
   every theirs in other.matches {
-    any found in @matches {
+    other.words[theirs.word].size < shortest or any found in @matches {
       @words[found.word] == other.words[theirs.word]
         and found.start == theirs.start
         and found.direction == theirs.direction
@@ -191,12 +200,35 @@ pub proof fn banned_list_only_adds(
   dictionary: [Entry],
   intended: [Entry],
   banned: [Entry],
+  shortest: Int,
 ) {
-  claim if Review(grid, dictionary, intended, []) returns plain {
-    if Review(grid, dictionary, intended, banned) returns full {
+  claim if Review(grid, dictionary, intended, [], shortest) returns plain {
+    if Review(grid, dictionary, intended, banned, shortest) returns full {
       if solver.search_is_complete(grid, plain.words)
           and solver.search_is_complete(grid, full.words) {
-        full.has_matches_of(plain) and full.has_missing_of(plain) and plain.has_missing_of(full)
+        full.has_matches_of(plain, 1) and full.has_missing_of(plain) and plain.has_missing_of(full)
+      }
+    }
+  }
+}
+
+// Leaving out the short words takes away no match of a longer one, adds no match, and doesn't
+// change which words are missing.
+pub proof fn only_short_words_are_left_out(
+  grid: Grid,
+  dictionary: [Entry],
+  intended: [Entry],
+  banned: [Entry],
+  shortest: Int,
+) {
+  claim if Review(grid, dictionary, intended, banned) returns full {
+    if Review(grid, dictionary, intended, banned, shortest) returns cut {
+      if solver.search_is_complete(grid, full.words)
+          and solver.search_is_complete(grid, cut.words) {
+        cut.has_matches_of(full, shortest)
+          and full.has_matches_of(cut, 1)
+          and cut.has_missing_of(full)
+          and full.has_missing_of(cut)
       }
     }
   }

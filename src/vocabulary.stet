@@ -14,6 +14,13 @@ pub spec fn are_in_order(words: [Word]) -> Bool {
   }
 }
 
+pub proof fn longest_come_first(words: [Word]) {
+  require are_in_order(words)
+  claim every j in 0..words.size {
+    every i in 0..j { words[i].size >= words[j].size }
+  }
+}
+
 proof fn order_is_transitive(a: Word, b: Word, c: Word) {
   claim if is_listed_before(a, b) and is_listed_before(b, c) { is_listed_before(a, c) }
 }
