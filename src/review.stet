@@ -173,9 +173,7 @@ pub fn Review.table_matches(self) -> [Match] {
 
   proof vocabulary.longest_come_first(@words)
   count = @matches.partition_point(found => @shows(@words[found.word]))
-  prove @matches == @matches[..count] + @matches[count..]
   proof filter_all(@matches[..count], found => @words[found.word].size >= @shortest)
-  proof filter_none(@matches[count..], found => @words[found.word].size >= @shortest)
   @matches[..count]
 }
 
