@@ -31,6 +31,20 @@ fn spellings_of(entries: [Entry]) -> List<Word> {
   entries.flat_map(entry => entry.spellings())
 }
 
+// Returns the dictionary's spellings that are long enough, and all those of the other entries.
+fn words_that_count(dictionary: [Entry], others: [Entry], shortest: Int) -> List<Word> {
+  claim every word: Word {
+    result.has(word)
+      == (others.any(entry => entry.has_spelling(word))
+        or (word.size >= shortest and dictionary.any(entry => entry.has_spelling(word))))
+  }
+
+  var words = spellings_of(dictionary)
+  words.retain(word => word.size >= shortest)
+  words.append(spellings_of(others))
+  words
+}
+
 // Returns the first entry for each intended word that has no match in either spelling.
 fn missing_entries(intended: [Entry], words: [Word], matches: [Match]) -> List<Entry> {
   require every found in matches { found.word < words.size }
@@ -150,8 +164,7 @@ pub fn Review.new(
     }
   }
 
-  long_enough = spellings_of(dictionary).filter(word => word.size >= shortest)
-  words = vocabulary.words_to_seek(grid, long_enough + spellings_of(intended + banned))
+  words = vocabulary.words_to_seek(grid, words_that_count(dictionary, intended + banned, shortest))
   matches = solver.solve(grid, words)
   missing = missing_entries(intended, words, matches)
   Review {
