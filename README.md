@@ -42,6 +42,17 @@ It prints:
 
 A printed puzzle and 100,000 words take about a quarter of a second, and 2,000 banned words add little.
 
+## Leaving out short words
+
+A large dictionary finds hundreds of tiny words. `--shortest N`, or `-s N`, leaves the words of fewer
+than N letters out of the table, and out of the intended words that are hidden more than once. N is a
+whole number from 1 to 1000, and can be given only once. With `-s 3`, the report above has no OX.
+
+- A word's letters are counted by the cells that it would cover. So `X-ray` has four, and `été` three.
+- Each spelling is counted on its own. With `--shortest 4`, `Fuß` is shown as FUSS, but not as FUß.
+- **Short words are still checked.** A short intended word is still listed if it's missing, and
+  a short banned word if it's hidden. The advice, the warnings and the exit code stay the same.
+
 ## Banned words
 
 `--banned FILE`, or `-b FILE`, is a list of words that mustn't be in the puzzle. They needn't be in the
@@ -68,6 +79,9 @@ The table marks them `(banned)`, and the report ends with `No banned word is hid
 The changes are chosen together, so make all of them. No file is written, and the rest of the report
 is about the grid as you gave it. A change may make or remove a word that's only in the dictionary, so
 check the puzzle again afterwards. With no intended words, the places are listed without advice.
+
+**Mend any missing words first.** Changes are advised even while an intended word is missing. A
+mistyped word's cells count as filler, so a change may land on one of them.
 
 The exit code is 3 if any place is listed without `inside`, even if an intended word is missing too.
 
@@ -104,12 +118,13 @@ were read, and stop before the report is printed.
 - A word is searched for once, however often it's listed. So no two matches have the same letters,
   start cell and direction.
 - The longest words come first, and words of one length are in the order of their characters' codes.
+- The table has exactly the matches of words of `--shortest` letters or more, and keeps their order.
 - An intended entry that isn't listed as missing really is in the grid, in one of its spellings. Only
   intended entries are listed as missing, and none twice.
 - The intended words are exactly the spellings of the intended entries, and likewise the banned words.
 - An intended word is a duplicate exactly when its matches are in more than one set of cells, and its
   count of places is the number of those sets.
-- The last section lists each place where the table has a banned word once, and nothing else.
+- The last section lists each place where a banned word has a match once, and nothing else.
 - A place is `inside` exactly when its word isn't intended and one match of an intended word has all
   its cells. The match that's named is such a one.
 - The advised changes can all be made together. That removes every place that was given one, puts no
@@ -117,7 +132,9 @@ were read, and stop before the report is printed.
 
 **Proved, provided that the search overlooks nothing in the eight texts:**
 - Wherever an entry of any list is hidden, in either spelling and any of the eight directions, it
-  has a match.
+  has a match, unless that spelling is shorter than `--shortest` and neither intended nor banned.
+- `--shortest` takes away no match of a word that's long enough, adds none, and doesn't change which
+  words are missing.
 - An entry that's listed as missing is nowhere in the grid, in either spelling.
 - Wherever a banned word is hidden, in either spelling, the last section lists that place. Every place
   of an intended word has a match, so the changes leave them all.
@@ -135,6 +152,8 @@ were read, and stop before the report is printed.
   `no filler to change` or `no safe change`, which match `inside` names, and the order of the lines.
 - That a changed letter reads back the same from its capital, which is tried for every letter.
 - That a banned list doesn't change the duplicates, and that one with no usable words is refused.
+- That `--shortest` leaves out just the short duplicates, and doesn't change the advice or the warnings,
+  that `--shortest 1` prints the same report as no option, and that a bad N is refused.
 - The order and spelling of the missing words, that a duplicate is listed once, the exit codes, and
   printing the report, including its names for cells and directions.
 
