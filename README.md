@@ -101,10 +101,13 @@ Each of these can leave a word unreported, with no warning.
 
 ## How far it can be trusted
 
-The grid's lines are joined into a text for each direction, and a library searches those texts. The
-library doesn't prove this kind of search. So what it finds is checked on every run, and that it
-finds everything is only tested. The proofs start from the grid and the entries' spellings as they
-were read, and stop before the report is printed.
+The grid's lines are joined into a text for each direction, and a library searches those eight texts.
+The library doesn't prove this kind of search. So what it finds is checked on every run, and that it
+finds everything is only tested. Reading the files, printing the report and choosing the exit code
+are only tested too. The proofs cover the work in between.
+
+Below, a *match* is a word that the search found, with its start cell and direction. A *place* is the
+cells that a match covers, so a palindrome has two matches in one place.
 
 **Checked on every run.** The program stops, and prints no report, if:
 - The search gives a word that isn't at that place in the text.
@@ -118,17 +121,20 @@ were read, and stop before the report is printed.
 - A word is searched for once, however often it's listed. So no two matches have the same letters,
   start cell and direction.
 - The longest words come first, and words of one length are in the order of their characters' codes.
-- The table has exactly the matches of words of `--shortest` letters or more, and keeps their order.
+- The table has every match, in that order, except that `--shortest N` leaves out exactly those of
+  fewer than N letters.
 - An intended entry that isn't listed as missing really is in the grid, in one of its spellings. Only
   intended entries are listed as missing, and none twice.
-- The intended words are exactly the spellings of the intended entries, and likewise the banned words.
-- An intended word is a duplicate exactly when its matches are in more than one set of cells, and its
-  count of places is the number of those sets.
-- The last section lists each place where a banned word has a match once, and nothing else.
-- A place is `inside` exactly when its word isn't intended and one match of an intended word has all
-  its cells. The match that's named is such a one.
-- The advised changes can all be made together. That removes every place that was given one, puts no
-  banned or intended word anywhere new, and leaves every match of an intended word in place.
+- A word counts as intended, or as banned, exactly when it's a spelling of an entry in that list.
+- An intended word counts as a duplicate exactly when it was found in more than one place, and its
+  count of places is right. Each spelling is counted on its own, and `--shortest` keeps a short
+  duplicate out of the report.
+- The list of hidden banned words has one line for each place where one was found, and nothing else.
+- A banned word is `inside` exactly when it isn't intended, and all its cells lie in one match of an
+  intended word. The word that the advice names has such a match.
+- The advised changes can all be made together. That removes each banned word from the place whose
+  line advises a change, puts no banned or intended word anywhere new, and leaves the intended words
+  wherever they were found.
 
 **Proved, provided that the search overlooks nothing in the eight texts:**
 - Wherever an entry of any list is hidden, in either spelling and any of the eight directions, it
@@ -136,8 +142,8 @@ were read, and stop before the report is printed.
 - `--shortest` takes away no match of a word that's long enough, adds none, and doesn't change which
   words are missing.
 - An entry that's listed as missing is nowhere in the grid, in either spelling.
-- Wherever a banned word is hidden, in either spelling, the last section lists that place. Every place
-  of an intended word has a match, so the changes leave them all.
+- Wherever a banned word is hidden, in either spelling and however short, that place is listed.
+- The advised changes spoil no intended word, wherever it's hidden.
 - A banned list takes no match out of the table, and doesn't change which words are missing.
 
 **Only tested:**
@@ -152,8 +158,8 @@ were read, and stop before the report is printed.
   `no filler to change` or `no safe change`, which match `inside` names, and the order of the lines.
 - That a changed letter reads back the same from its capital, which is tried for every letter.
 - That a banned list doesn't change the duplicates, and that one with no usable words is refused.
-- That `--shortest` leaves out just the short duplicates, and doesn't change the advice or the warnings,
-  that `--shortest 1` prints the same report as no option, and that a bad N is refused.
+- That `--shortest` leaves out just the short duplicates, and doesn't change the advice or the warnings.
+- That `--shortest 1` gives the same report and exit code as no option, and that a bad N is refused.
 - The order and spelling of the missing words, that a duplicate is listed once, the exit codes, and
   printing the report, including its names for cells and directions.
 
