@@ -485,6 +485,23 @@ test "a banned list with no usable words is refused, after its warning" with sce
   })
 }
 
+const only_phrases = "rude: each usable entry has a space in it, but spaces don't separate entries (use line ends or tabs)"
+
+test "a banned list with spaces or notes in every usable entry is refused" with scenarios {
+  refused = refusal(only_phrases)
+  with_tool(() => {
+    write_file("grid", "DAMN\n")
+    write_file("words", "dam\n")
+    write_file("rude", "damn crap\nhell - mild\n")
+    expect run_command("grid words --banned rude") == refused
+
+    write_file("rude", "damn crap\nhell - mild\na$$\n")
+    warning = "wordsearch: warning: rude: 1 entry isn't all letters and can't be found, starting at line 3\n"
+    expect run_command("grid words --banned rude")
+      == CommandResult { ..refused, stderr: warning + refused.stderr }
+  })
+}
+
 test "a banned list that can't be read is refused, and so is a second one" with scenarios {
   with_tool(() => {
     expect run_command("grid words -b absent") == refusal("absent: no such file or folder")
