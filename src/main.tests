@@ -1,4 +1,5 @@
 // These tests run the real main on a simulated machine.
+import random
 import server/scenarios { CommandResult, run_command, start_command, write_file }
 
 fn with_tool(scene: fn()) {
@@ -499,6 +500,60 @@ test "a banned list with spaces or notes in every usable entry is refused" with 
     warning = "wordsearch: warning: rude: 1 entry isn't all letters and can't be found, starting at line 3\n"
     expect run_command("grid words --banned rude")
       == CommandResult { ..refused, stderr: warning + refused.stderr }
+  })
+}
+
+// What a banned entry may be typed with. Unicode calls U+3164 a letter, but it's invisible.
+table Keystroke    | text: Str  | is_letter: Bool | is_space: Bool {
+  plain            | "x"        | true            | false
+  sharp_s          | "ß"        | true            | false
+  accented         | "E\u{301}" | true            | false
+  space            | " "        | false           | true
+  no_break_space   | "\u{a0}"   | false           | true
+  wide_space       | "\u{3000}" | false           | true
+  dash             | "-"        | false           | false
+  zero_width       | "\u{200b}" | false           | false
+  invisible_letter | "\u{3164}" | false           | false
+  symbol           | "*"        | false           | false
+}
+
+fn draw_entries(seed: Int) -> List<List<Keystroke>> {
+  var rng = random.new(u64(seed))
+  List.filled_by(1 + rng.below(3), _ => {
+    List.filled_by(1 + rng.below(7), _ => Keystroke.all[rng.below(Keystroke.all.size)])
+  })
+}
+
+fn typed(entry: [Keystroke]) -> Text { entry.map(key => key.text).join("") }
+
+fn is_one_word(entry: [Keystroke]) -> Bool {
+  first = entry.find_where(key => key.is_letter) else return false
+  last = entry.find_last_where(key => key.is_letter) else return false
+  not entry.has(:symbol) and not entry[first..last].any(key => key.is_space)
+}
+
+test "a banned list gets a report just when one of its entries is a single word" with scenarios {
+  set_time_limit(120s)
+  with_tool(() => {
+    write_file("grid", "Q\n")
+    var reports = 0, spaced = 0
+    for seed in 0..400 {
+      entries = draw_entries(seed)
+      write_file("rude", entries.map(entry => typed(entry)).join(["\n", "\t"][seed % 2]))
+      run = run_command("grid words -b rude")
+      if entries.any(entry => is_one_word(entry)) {
+        expect run.exit_code == 0 and run.stdout != ""
+        reports += 1
+      } else {
+        is_usable = entries.any(entry => entry.any(key => key.is_letter) and not entry.has(:symbol))
+        message = if is_usable { only_phrases[..] } else { "rude has no usable words" }
+        expect run.exit_code == 2 and run.stdout == ""
+        expect run.stderr.ends_with(refusal(message).stderr)
+        if is_usable { spaced += 1 }
+      }
+    }
+
+    expect reports >= 100 and spaced >= 20
   })
 }
 
