@@ -56,6 +56,8 @@
   So one palindrome isn't a duplicate. A duplicate doesn't change the exit code.
 - A banned list in which no entry is all letters gets its warning, and then is refused with "no usable
   words" and exit code 2. So is an empty one.
+- A banned list is also refused, after any warning, if each entry that's all letters has a space
+  between its first letter and its last. Any of Unicode's spaces counts, but an invisible one doesn't.
 - The last section has a line for each place of each banned word, in the table's order. A word that's
   read from the same cells in several directions has only its first line.
 - A cell is filler if no match of an intended word covers it, and a duplicate's matches all count.

@@ -56,7 +56,8 @@ whole number from 1 to 1000, and can be given only once. With `-s 3`, the report
 ## Banned words
 
 `--banned FILE`, or `-b FILE`, is a list of words that mustn't be in the puzzle. They needn't be in the
-dictionary, and both spellings of an entry are banned. A list with no usable words is refused.
+dictionary, and both spellings of an entry are banned. A list with no usable words is refused. So is one
+in which every usable entry has a space between its letters, since spaces don't separate entries.
 
     printf 'PARCEL\nXXXCOW\nDAMNXX\nSOXXXX\nSXWXXX\n' > grid.txt
     printf 'parcel\ncow\n' > intended.txt
@@ -92,7 +93,9 @@ Choosing changes is slow in a huge grid whose intended or banned words have hund
 Each of these can leave a word unreported, with no warning.
 
 - **Spaces never separate entries,** since "polar bear" is one word. So `cat dog cow` on one line is
-  one entry. Put line ends or tabs between them.
+  one entry. Put line ends or tabs between them. A banned list is only refused for this if it has no
+  single word at all. One that mixes phrases and single words is accepted, so with `damn - mild` and
+  `crap` on its two lines, DAMN isn't banned.
 - **Accents count, and the program doesn't guess a language.** So `οδός` isn't found in ΟΔΟΣ, nor the
   Turkish `sık` in SIK. A list that's typed in capitals, as the grid has them, finds those. Both i and
   ı are shown as I.
@@ -157,7 +160,8 @@ cells that a match covers, so a palindrome has two matches in one place.
 - That a change is advised whenever the rules give one, and which it is. That includes when a line says
   `no filler to change` or `no safe change`, which match `inside` names, and the order of the lines.
 - That a changed letter reads back the same from its capital, which is tried for every letter.
-- That a banned list doesn't change the duplicates, and that one with no usable words is refused.
+- That a banned list doesn't change the duplicates, and that one with no usable words, or only
+  phrases, is refused.
 - That `--shortest` leaves out just the short duplicates, and doesn't change the advice or the warnings.
 - That `--shortest 1` gives the same report and exit code as no option, and that a bad N is refused.
 - The order and spelling of the missing words, that a duplicate is listed once, the exit codes, and

@@ -65,6 +65,12 @@ fn read_banned_list(file: cli.File) -> List<Entry> {
     fail BadInput { message: "{file.text()} has no usable words" }
   }
 
+  if not entries.any(entry => entry.is_all_letters() and not entry.is_phrase()) {
+    fail BadInput {
+      message: "{file.text()}: each usable entry has a space in it, but spaces don't separate entries (use line ends or tabs)",
+    }
+  }
+
   entries
 }
 

@@ -70,3 +70,9 @@ pub fn parse(text: Str) -> List<Entry> {
 pub fn Entry.is_all_letters(self) -> Bool {
   @spellings().any(word => word.all(c => unicode.is_letter(c)))
 }
+
+// Whether the entry has a space between its first letter and its last.
+pub fn Entry.is_phrase(self) -> Bool {
+  parts = unicode.split_where(@typed, c => c.is_space())
+  parts.count(part => word_in(part).any(c => unicode.is_letter(c))) > 1
+}
