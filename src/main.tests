@@ -682,6 +682,25 @@ test "a short intended word leaves the duplicates, and is missing only if it isn
   })
 }
 
+test "--shortest doesn't hide a short intended word's second answer" with scenarios {
+  expected = """
+    Word  Start  End    Direction
+    DEER  r4c1   r4c4   right (intended)
+
+    Intended words that are hidden more than once:
+      FOX, in 2 places
+
+    No intended word is missing.
+
+    """
+  with_tool(() => {
+    write_file("grid", "FOXQ\nQQQQ\nFOXQ\nDEER\n")
+    write_file("words", "zoo\n")
+    write_file("meant", "fox\ndeer\n")
+    expect run_command("grid words --intended meant -s 4") == CommandResult { stdout: expected }
+  })
+}
+
 // The W is COW's, so the H is the first filler. An A there would make WAA.
 test "a change spoils no short intended word, and makes no short banned one" with scenarios {
   expected = """
