@@ -173,7 +173,6 @@ fn model(
 ) -> Text {
   var lines = "", repeated = ""
   for word in words_in_order(dictionary + intended + banned) {
-    if word.char_count() < shortest { continue }
     is_intended = intended.any(spelling => words_of(spelling).has(word))
     var marks = List<Text>()
     if is_intended { marks.push("intended") }
@@ -182,9 +181,10 @@ fn model(
     var places = List<List<Text>>()
     for reading in readings_of(word, rows) {
       cells = reading.cells
+      places.push_unique(cells.sorted())
+      if word.char_count() < shortest { continue }
       lines.add("{word}{" ".repeat(6 - word.char_count())}{cells[0]}   {cells[cells.size - 1]}   ")
       lines.add("{reading.direction}{mark}\n")
-      places.push_unique(cells.sorted())
     }
 
     if is_intended and places.size > 1 { repeated.add("  {word}, in {places.size} places\n") }
@@ -377,11 +377,7 @@ fn table_lines_of(report: Str) -> List<Text> {
   report.cut_text("\n\n").0.lines()[1..].map(line => copy line)
 }
 
-fn last_two_sections(report: Str) -> Text {
-  report.split_text("\n\n").list().last_items(2).join("\n\n")
-}
-
-test "leaving out short words keeps the longer ones' lines, the missing words and the advice" {
+test "leaving out short words changes nothing but their lines in the table" {
   set_time_limit(120s)
   Drawn { rows, dictionary, intended, banned } = draw(u64(each(0..200)))
   shortest = each(3, 4)
@@ -389,7 +385,7 @@ test "leaving out short words keeps the longer ones' lines, the missing words an
   cut = printed_for(rows, dictionary, intended, banned, shortest)
   expect table_lines_of(cut)
     == table_lines_of(full).filter(line => line.cut(' ').0.char_count() >= shortest)
-  expect last_two_sections(cut) == last_two_sections(full)
+  expect cut.cut_text("\n\n").1 == full.cut_text("\n\n").1
 }
 
 type Piece = word(Spelling) | other(Text) | space | accent | tab | line_end
