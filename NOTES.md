@@ -1,12 +1,7 @@
 # Notes
 
 ## Open questions
-- **Should `--shortest` leave out short intended and banned words altogether?** Its ticket leaves short
-  words out "as if they had never been listed", but that would break rules 5, 8 and 9. With `-s 4`, a
-  puzzle that hides ASS or lacks CAT would pass, and a change could spoil COW. So for now those rules
-  win: such words leave the table and the duplicates, and are still checked in every other way.
-- **Should a short intended word that's hidden twice be pointed out all the same?** For now it isn't,
-  as the ticket says, since no rule below asks for it.
+None.
 
 ## Rules that must always hold
 1. A reported word's letters are exactly the grid's letters from its start cell to its end cell, in
@@ -25,6 +20,7 @@
 10. A banned list never takes a match out of the table, nor changes which intended words are missing
     or duplicated.
 11. `--shortest 1` gives the same report and exit code as leaving the option out.
+12. `--shortest` changes nothing but the table.
 
 ## Other rules
 - A cell holds one Unicode letter, of any alphabet, typed as one character or as a letter and its
@@ -74,6 +70,7 @@
 - With no intended words, whether the list is left out or empty, there are no changes and no advice.
 - The exit code is 3 if any place is listed without `inside`, even if an intended word is missing too.
 - Changes are advised even while an intended word is missing.
-- `--shortest` doesn't change the warnings, the missing words, the last section or the exit code. So
-  a list with only short words isn't an empty one, and "the table" in the rules for the last section
-  means the table without the option.
+- With `--shortest`, a list with only short words isn't an empty one, and "the table" in the rules for
+  the other sections means the table without the option.
+- A dictionary's short words take no room in the search, so a list that's refused as too large may get
+  a report with `--shortest`.

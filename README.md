@@ -45,13 +45,13 @@ A printed puzzle and 100,000 words take about a quarter of a second, and 2,000 b
 ## Leaving out short words
 
 A large dictionary finds hundreds of tiny words. `--shortest N`, or `-s N`, leaves the words of fewer
-than N letters out of the table, and out of the intended words that are hidden more than once. N is a
-whole number from 1 to 1000, and can be given only once. With `-s 3`, the report above has no OX.
+than N letters out of the table. N is a whole number from 1 to 1000, and can be given only once. With
+`-s 3`, the report above has no OX.
 
 - A word's letters are counted by the cells that it would cover. So `X-ray` has four, and `été` three.
 - Each spelling is counted on its own. With `--shortest 4`, `Fuß` is shown as FUSS, but not as FUß.
-- **Short words are still checked.** A short intended word is still listed if it's missing, and
-  a short banned word if it's hidden. The advice, the warnings and the exit code stay the same.
+- **Short words are still checked.** The option only shortens the table. The sections below it, the
+  warnings and the exit code stay the same.
 
 ## Banned words
 
@@ -130,8 +130,7 @@ cells that a match covers, so a palindrome has two matches in one place.
   intended entries are listed as missing, and none twice.
 - A word counts as intended, or as banned, exactly when it's a spelling of an entry in that list.
 - An intended word counts as a duplicate exactly when it was found in more than one place, and its
-  count of places is right. Each spelling is counted on its own, and `--shortest` keeps a short
-  duplicate out of the report.
+  count of places is right. Each spelling is counted on its own.
 - The list of hidden banned words has one line for each place where one was found, and nothing else.
 - A banned word is `inside` exactly when it isn't intended, and all its cells lie in one match of an
   intended word. The word that the advice names has such a match.
@@ -162,7 +161,7 @@ cells that a match covers, so a palindrome has two matches in one place.
 - That a changed letter reads back the same from its capital, which is tried for every letter.
 - That a banned list doesn't change the duplicates, and that one with no usable words, or only
   phrases, is refused.
-- That `--shortest` leaves out just the short duplicates, and doesn't change the advice or the warnings.
+- That `--shortest` doesn't change what's printed below the table, or the warnings.
 - That `--shortest 1` gives the same report and exit code as no option, and that a bad N is refused.
 - The order and spelling of the missing words, that a duplicate is listed once, the exit codes, and
   printing the report, including its names for cells and directions.

@@ -16,7 +16,7 @@ data Options {
   intended: cli.File?,  // the words that were meant to be hidden; exits with 1 if any is missing
   // the words that mustn't be hidden; exits with 3 if any is, unless inside an intended one
   banned: cli.File?,
-  // leave out words of fewer than N letters; missing and banned words are still reported
+  // leave words of fewer than N letters out of the table; the rest of the report is the same
   shortest: Shortest = 1,
 }
 

@@ -672,9 +672,18 @@ test "a short banned word leaves the table, but still fails the puzzle" with sce
   })
 }
 
-test "a short intended word leaves the duplicates, and is missing only if it isn't there"
+test "a short intended word is still a duplicate, and is missing only if it isn't there"
     with scenarios {
-  stdout = "No words were found.\n\nIntended words that are missing:\n  emu\n"
+  stdout = """
+    No words were found.
+
+    Intended words that are hidden more than once:
+      OX, in 2 places
+
+    Intended words that are missing:
+      emu
+
+    """
   with_tool(() => {
     write_file("grid", "OXOFUß\n")
     write_file("meant", "ox\nemu\nFuß\n")

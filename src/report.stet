@@ -41,7 +41,7 @@ fn write_matches<E>(review: Review, matches: [Match], add: fn([u8]) fails E) {
 }
 
 fn write_duplicates<E>(review: Review, add: fn([u8]) fails E) {
-  repeated = duplicates.find(review).filter(duplicate => review.shows(duplicate.word))
+  repeated = duplicates.find(review)
   if repeated.is_empty() { return }
   add("\nIntended words that are hidden more than once:\n")
   for duplicate in repeated {

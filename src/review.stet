@@ -12,7 +12,7 @@ pub type Review {
   pub readonly intended: Set<Word>,
   pub readonly banned: Set<Word>,
   pub readonly missing: List<Entry>,
-  pub readonly shortest: Int,
+  shortest: Int,  // This is private, since nothing but the table may depend on it.
 }
   claim every found in @matches { found.is_real(@grid, @words) }
   claim @words.all_distinct(word => word) and solver.has_no_repeats(@matches, @words)
@@ -178,7 +178,7 @@ pub fn Review.new(
   }
 }
 
-pub fn Review.shows(self, word: Word) -> Bool { word.size >= @shortest }
+fn Review.shows(self, word: Word) -> Bool { word.size >= @shortest }
 
 // The longest words come first, so the table is the start of the matches, and needs no copy.
 pub fn Review.table_matches(self) -> [Match] {

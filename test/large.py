@@ -64,11 +64,11 @@ assert duplicates.splitlines() == ["Intended words that are hidden more than onc
 ], duplicates
 assert missing == f"Intended words that are missing:\n  {wrapped}\n", missing
 
-# The repeated words are all short, so there are no duplicates left.
+# The repeated words are all short, so they leave the table, but are still duplicates.
 run = subprocess.run(command + ["-s", "4"], capture_output=True, encoding="utf-8", timeout=60)
 assert (run.returncode, run.stderr) == (1, ""), (run.returncode, run.stderr)
-table, still_missing = run.stdout.split("\n\n")
+table, *sections = run.stdout.split("\n\n")
 long_enough = [line for line in expected if len(line[0]) >= 4]
 assert len(long_enough) > 1_000
 assert [line.split() for line in table.splitlines()[1:]] == long_enough
-assert still_missing == missing, still_missing
+assert sections == [duplicates, missing], sections
