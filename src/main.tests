@@ -314,7 +314,7 @@ test "lists each place of a banned word, in either spelling" with scenarios {
   })
 }
 
-test "says that no banned word is hidden, and warns of an entry that can't be found"
+test "warns of a banned entry that can't be found, and leaves it out of the all-clear"
     with scenarios {
   stdout = """
     No words were found.
@@ -322,7 +322,10 @@ test "says that no banned word is hidden, and warns of an entry that can't be fo
     Intended words that are missing:
       dog
 
-    No banned word is hidden.
+    Banned entries that weren't checked:
+      a$$
+
+    No banned word that was checked is hidden.
 
     """
   stderr =
@@ -334,6 +337,49 @@ test "says that no banned word is hidden, and warns of an entry that can't be fo
     write_file("rude", "damn\na$$\n")
     expect run_command("grid words --intended meant --banned rude")
       == CommandResult { exit_code: 1, stdout, stderr }
+  })
+}
+
+test "lists each banned entry that wasn't checked once, as it was first typed" with scenarios {
+  stdout = """
+    No words were found.
+
+    Banned entries that weren't checked:
+      damn*
+      "Hell"
+
+    No banned word that was checked is hidden.
+
+    """
+  stderr = "wordsearch: warning: rude: 3 entries aren't all letters and can't be found, starting at line 2\n"
+  with_tool(() => {
+    write_file("grid", "DAMN\n")
+    write_file("words", "zoo\n")
+    write_file("rude", "crap\ndamn*\n\"Hell\"\nDAMN*\n")
+    expect run_command("grid words --banned rude") == CommandResult { stdout, stderr }
+  })
+}
+
+test "the unchecked entries come before the hidden words, and a list may have phrases too"
+    with scenarios {
+  stdout = """
+    Word    Start  End    Direction
+    OHHECK  r1c1   r1c6   right (banned)
+
+    Banned entries that weren't checked:
+      a$$
+
+    Banned words that are hidden:
+      OHHECK, r1c1 to r1c6
+
+    """
+  stderr =
+    "wordsearch: warning: rude: 1 entry isn't all letters and can't be found, starting at line 3\n"
+  with_tool(() => {
+    write_file("grid", "OHHECK\n")
+    write_file("words", "zoo\n")
+    write_file("rude", "oh heck\n- damn \na$$\n")
+    expect run_command("grid words --banned rude") == CommandResult { exit_code: 3, stdout, stderr }
   })
 }
 
