@@ -414,6 +414,48 @@ test "a list gives the same report whether tabs or line ends separate its entrie
     == report_on(rows, list_of(dictionary, "\n"), list_of(intended, "\n"), list_of(banned, "\n"))
 }
 
+// Each has the letters that it stands for, and whether a grid could hold them.
+table Listed | typed: Str        | word: Str  | is_checked: Bool {
+  absent     | "crap"            | "CRAP"     | true
+  hidden     | "dam"             | "DAM"      | true
+  phrase     | "oh, heck"        | "OH,HECK"  | false
+  starred    | "damn*"           | "DAMN*"    | false
+  restyled   | "D-A M N*"        | "DAMN*"    | false
+  digit      | "ß2"              | "ß2"       | false
+  spelled    | "ss2"             | "SS2"      | false
+  loose_mark | "q\u{301}"        | "Q\u{301}" | false
+  ligature   | "\u{fb01}\u{301}" | "FÍ"       | true
+}
+
+type BannedList = List<Listed> where it.size > 0
+
+test "the report gives a full all-clear only if every banned entry was checked" (
+  banned: BannedList,
+  shortest: Shortest,
+) {
+  var unchecked = ""
+  for at, entry in banned {
+    is_first = not banned[..at].any(earlier => earlier.word == entry.word)
+    if is_first and not entry.is_checked { unchecked.add("  {entry.typed}\n") }
+  }
+
+  var expected = ""
+  if unchecked != "" {
+    expected.add("Banned entries that weren't checked:\n{unchecked}\n")
+  }
+
+  if banned.has(:hidden) {
+    expected.add("Banned words that are hidden:\n  DAM, r1c1 to r1c3\n")
+  } else if unchecked != "" {
+    expected.add("No banned word that was checked is hidden.\n")
+  } else {
+    expected.add("No banned word is hidden.\n")
+  }
+
+  printed = report_on("DAMN", "", "", banned.map(entry => entry.typed).join("\n"), shortest)
+  expect printed.cut_text("\n\n").1 == expected
+}
+
 test "accents count and no language is guessed, but a list in the grid's capitals finds the words" {
   expect report_on("ΟΔΟΣ\nSIKX", "οδός\nsık", "") == "No words were found.\n"
   expect report_on("ΟΔΟΣ\nSIKX", "ΟΔΟΣ\nSIK", "") == """
@@ -446,4 +488,8 @@ test "columns widen for long words, wide letters and long cell names" {
 test "a missing entry can't send control characters to the terminal" {
   expect report_on("a", "", "b\u{1b}[2J")
     == "No words were found.\n\nIntended words that are missing:\n  b\u{fffd}[2J\n"
+}
+
+test "an unchecked entry can't send control characters to the terminal" {
+  expect report_on("a", "", "", "b\u{1b}[2J").contains("weren't checked:\n  b\u{fffd}[2J\n")
 }
