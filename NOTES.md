@@ -21,6 +21,7 @@ None.
     or duplicated.
 11. `--shortest 1` gives the same report and exit code as leaving the option out.
 12. `--shortest` changes nothing but the table.
+13. The report never says `No banned word is hidden.` while a banned entry went unchecked.
 
 ## Other rules
 - A cell holds one Unicode letter, of any alphabet, typed as one character or as a letter and its
@@ -54,6 +55,8 @@ None.
   words" and exit code 2. So is an empty one.
 - A banned list is also refused, after any warning, if each entry that's all letters has a space
   between its first letter and its last. Any of Unicode's spaces counts, but an invisible one doesn't.
+- A banned entry is unchecked if neither spelling is all letters. Those are listed as missing entries
+  are. An entry with only dashes, apostrophes and full stops, such as `---`, is empty and isn't listed.
 - The last section has a line for each place of each banned word, in the table's order. A word that's
   read from the same cells in several directions has only its first line.
 - A cell is filler if no match of an intended word covers it, and a duplicate's matches all count.

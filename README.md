@@ -81,6 +81,15 @@ The changes are chosen together, so make all of them. No file is written, and th
 is about the grid as you gave it. A change may make or remove a word that's only in the dictionary, so
 check the puzzle again afterwards. With no intended words, the places are listed without advice.
 
+**An entry that isn't all letters can't be checked.** It gets a warning, and doesn't change the exit
+code, since shared lists often hold entries like `a$$`. The report lists such entries just before its
+last section, and its all-clear leaves them out:
+
+    Banned entries that weren't checked:
+      damn*
+
+    No banned word that was checked is hidden.
+
 **Mend any missing words first.** Changes are advised even while an intended word is missing. A
 mistyped word's cells count as filler, so a change may land on one of them.
 

@@ -7,6 +7,7 @@ import ./grid { Cell }
 import ./letters
 import ./review { Review }
 import ./solver { Match }
+import ./word_list { Entry }
 
 // People count rows and columns from 1.
 fn cell_name(cell: Cell) -> Text { "r{cell.row + 1}c{cell.column + 1}" }
@@ -49,14 +50,18 @@ fn write_duplicates<E>(review: Review, add: fn([u8]) fails E) {
   }
 }
 
+fn write_entries<E>(heading: Str, entries: [Entry], add: fn([u8]) fails E) {
+  add("\n{heading}\n")
+  for entry in entries { add("  {printf.replace_control_chars(entry.typed)}\n") }
+}
+
 fn write_missing<E>(review: Review, add: fn([u8]) fails E) {
   if review.missing.is_empty() {
     add("\nNo intended word is missing.\n")
     return
   }
 
-  add("\nIntended words that are missing:\n")
-  for entry in review.missing { add("  {printf.replace_control_chars(entry.typed)}\n") }
+  write_entries("Intended words that are missing:", review.missing, add)
 }
 
 fn advice_text(review: Review, advice: Advice) -> Text {
@@ -69,8 +74,14 @@ fn advice_text(review: Review, advice: Advice) -> Text {
 }
 
 fn write_banned<E>(review: Review, hidden: [Finding], add: fn([u8]) fails E) {
+  var all_clear = "No banned word is hidden."
+  if not review.unchecked.is_empty() {
+    write_entries("Banned entries that weren't checked:", review.unchecked, add)
+    all_clear = "No banned word that was checked is hidden."
+  }
+
   if hidden.is_empty() {
-    add("\nNo banned word is hidden.\n")
+    add("\n{all_clear}\n")
     return
   }
 

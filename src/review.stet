@@ -12,6 +12,7 @@ pub type Review {
   pub readonly intended: Set<Word>,
   pub readonly banned: Set<Word>,
   pub readonly missing: List<Entry>,
+  pub readonly unchecked: List<Entry>,
   shortest: Int,  // This is private, since nothing but the table may depend on it.
 }
   claim every found in @matches { found.is_real(@grid, @words) }
@@ -78,6 +79,18 @@ fn missing_entries(intended: [Entry], words: [Word], matches: [Match]) -> List<E
   }
 
   missing
+}
+
+// Returns the first entry for each banned word that no grid could hold.
+fn unchecked_entries(banned: [Entry]) -> List<Entry> {
+  var unchecked = List<Entry>(), listed_words = Set<Word>()
+  for entry in banned {
+    if entry.is_all_letters() or listed_words.has(entry.word) { continue }
+    listed_words.add(entry.word)
+    unchecked.push(entry)
+  }
+
+  unchecked
 }
 
 // There's a match for every place where this word can be read.
@@ -174,6 +187,7 @@ pub fn Review.new(
     intended: Set.of(spellings_of(intended)),
     banned: Set.of(spellings_of(banned)),
     missing,
+    unchecked: unchecked_entries(banned),
     shortest,
   }
 }
