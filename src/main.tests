@@ -92,6 +92,58 @@ test "points out an intended word that's hidden twice" with scenarios {
   })
 }
 
+test "points out an intended word that's only inside another, however short" with scenarios {
+  expected = """
+    Word     Start  End    Direction
+    RAINBOW  r1c1   r1c7   right (intended)
+
+    Intended words that are only inside another:
+      POTS, inside STOP
+      RAIN, inside RAINBOW
+      STOP, inside POTS
+      TOP, inside POTS
+
+    No intended word is missing.
+
+    """
+  with_tool(() => {
+    write_file("grid", "RAINBOW\nQQQQQQQ\nSTOPQQQ\n")
+    write_file("words", "zoo\n")
+    write_file("meant", "top\nrain\nrainbow\nstop\npots\n")
+    expect run_command("grid words --intended meant -s 5") == CommandResult { stdout: expected }
+  })
+}
+
+test "a word with a second place is only a duplicate, and one inside a dictionary's word is fine"
+    with scenarios {
+  expected = """
+    Word     Start  End    Direction
+    RAINBOW  r1c1   r1c7   right (intended)
+    SUNSET   r4c1   r4c6   right
+    RAIN     r1c1   r1c4   right (intended)
+    RAIN     r3c1   r3c4   right (intended)
+    BOW      r1c5   r1c7   right (intended)
+    SUN      r4c1   r4c3   right (intended)
+
+    Intended words that are hidden more than once:
+      RAIN, in 2 places
+
+    Intended words that are only inside another:
+      BOW, inside RAINBOW
+
+    Intended words that are missing:
+      hail
+
+    """
+  with_tool(() => {
+    write_file("grid", "RAINBOW\nQQQQQQQ\nRAINQQQ\nSUNSETQ\n")
+    write_file("words", "sunset\n")
+    write_file("meant", "rain\nrainbow\nbow\nsun\nhail\n")
+    expect run_command("grid words --intended meant")
+      == CommandResult { exit_code: 1, stdout: expected }
+  })
+}
+
 // A word processor ends a line with one of these after Shift-Enter.
 test "rows and words on lines of their own aren't run together" with scenarios {
   line_end = each("\u{b}", "\u{2028}")
