@@ -163,6 +163,21 @@ fn model_of_banned(rows: [List<Typed>], intended: [Spelling], banned: [Spelling]
   section
 }
 
+fn model_of_nested(rows: [List<Typed>], intended: [Spelling]) -> Text {
+  meant = all_readings(intended, rows)
+  var lines = ""
+  for word in words_in_order(intended) {
+    var places = List<List<Text>>()
+    for read in readings_of(word, rows) { places.push_unique(read.cells.sorted()) }
+    [cells] = places else continue
+    outer = meant.first_where(read => read.word != word and cells.all(cell => read.cells.has(cell)))
+      else continue
+    lines.add("  {word}, inside {outer.word}\n")
+  }
+
+  if lines == "" { "" } else { "\nIntended words that are only inside another:\n{lines}" }
+}
+
 // In a grid this small, every word and every cell's name fits under its heading.
 fn model(
   rows: [List<Typed>],
@@ -204,6 +219,7 @@ fn model(
     report.add("\nIntended words that are hidden more than once:\n{repeated}")
   }
 
+  report.add(model_of_nested(rows, intended))
   if missing != "" {
     report.add("\nIntended words that are missing:\n{missing}")
   } else if not intended.is_empty() {
@@ -338,6 +354,31 @@ test "each kind of advice agrees with trying every change on the whole grid" {
   for advice in [": inside", ": change", ": no filler", ": no safe"] {
     expect all_printed.count(advice) >= 20
   }
+}
+
+// Copies a run of cells from the grid, so the word is hidden at least once.
+fn draw_hidden(edit rng: random.Rng, rows: [List<Typed>]) -> Spelling {
+  (_, down, across) = steps[rng.below(steps.size)]
+  row = rng.below(rows.size)
+  column = rng.below(rows[row].size)
+  path = List.filled_by(1 + rng.below(4), k => (row + k * down, column + k * across))
+  path.filter_map(((r, c)) => rows.get(r)?.get(c))
+}
+
+test "the words that are only inside another agree with comparing every word's cells" {
+  set_time_limit(120s)
+  var all_printed = ""
+  for seed in 0..300 {
+    Drawn { rows, dictionary, banned, .. } = draw(u64(seed))
+    var rng = random.new(u64(1000 + seed))
+    intended = List.filled_by(2 + rng.below(6), _ => draw_hidden(edit rng, rows))
+    shortest = 1 + rng.below(5)
+    printed = printed_for(rows, dictionary, intended, banned, shortest)
+    expect printed == model(rows, dictionary, intended, banned, shortest)
+    all_printed.add(printed)
+  }
+
+  expect all_printed.count(", inside ") >= 100
 }
 
 test "the printed changes remove their places, make no banned word and move no intended one" {
