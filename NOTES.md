@@ -22,6 +22,8 @@ None.
 11. `--shortest 1` gives the same report and exit code as leaving the option out.
 12. `--shortest` changes nothing but the table.
 13. The report never says `No banned word is hidden.` while a banned entry went unchecked.
+14. An intended word that's missing, hidden twice or only inside another is always pointed out,
+    whatever `--shortest` is.
 
 ## Other rules
 - A cell holds one Unicode letter, of any alphabet, typed as one character or as a letter and its
@@ -51,6 +53,9 @@ None.
   one entry. "Fuß" and "Fuss" are two, since FUß would do for only one of them.
 - An intended word is a duplicate if it's in more than one set of cells, even inside a longer word.
   So one palindrome isn't a duplicate. A duplicate doesn't change the exit code.
+- The words that are only inside another are in the table's order, and each line names the first match
+  in the table that has all its cells. Each spelling is a word of its own there too, so with intended
+  "ʼtis", the TIS in ʼTIS is listed.
 - A banned list in which no entry is all letters gets its warning, and then is refused with "no usable
   words" and exit code 2. So is an empty one.
 - A banned list is also refused, after any warning, if each entry that's all letters has a space

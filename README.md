@@ -2,8 +2,8 @@
 
 Checks a word search before it goes to print. It lists every dictionary word that's hidden in the
 grid, in all eight directions, so that you can spot the rude ones. Given the words that you meant to
-hide, it also says which are missing, and which are there more than once. Given a list of
-banned words, it says where each is hidden, and which letter to change.
+hide, it also says which are missing, which are there more than once, and which are only inside
+another. Given a list of banned words, it says where each is hidden, and which letter to change.
 
 ## Running it
 
@@ -41,6 +41,18 @@ It prints:
   for a banned word, as below. Any other code means that the report is incomplete.
 
 A printed puzzle and 100,000 words take about a quarter of a second, and 2,000 banned words add little.
+
+## Words with no place of their own
+
+With the grid `RAINBOW`, and both `rain` and `rainbow` intended, the report has this between the
+duplicates and the missing words:
+
+    Intended words that are only inside another:
+      RAIN, inside RAINBOW
+
+A word is listed if it has exactly one place, and all its cells are in one match of a different intended
+word, whichever way that reads. So one STOP lists both `stop` and `pots`. A word with several places is
+only a duplicate. A listed word isn't missing, and doesn't change the exit code or the advice.
 
 ## Leaving out short words
 

@@ -3,8 +3,8 @@ import ./grid { Cell }
 import ./review { Review }
 import ./solver { Match }
 
-// `matches` are those of the intended words, in the table's order. For each cell that isn't filler,
-// `by_cell` has the indexes of the ones that cover it.
+// `matches` are of intended words, in the table's order. For each cell that they use, `by_cell` has
+// the indexes of the ones that cover it.
 pub type Coverage { pub readonly matches: List<Match>, by_cell: Map<Cell, List<Size>> }
   claim is_index(@by_cell, @matches, @matches.size)
 
@@ -32,7 +32,12 @@ pub spec fn Coverage.is_of(self, review: Review) -> Bool {
 pub fn Coverage.new(review: Review) -> Coverage {
   claim result.is_of(review)
 
-  matches = review.matches.filter(found => review.intended.has(review.words[found.word]))
+  Coverage.of(review.matches.filter(found => review.intended.has(review.words[found.word])))
+}
+
+pub fn Coverage.of(take matches: List<Match>) -> Coverage {
+  claim result.matches == old matches
+
   var by_cell = Map<Cell, List<Size>>()
   for index, found in matches {
     invariant is_index(by_cell, matches, index)
@@ -57,18 +62,22 @@ pub fn Coverage.is_filler(self, cell: Cell) -> Bool {
   not @by_cell.has(cell)
 }
 
-// Returns the first match of an intended word that has all the cells of this one.
-pub fn Coverage.around(self, inner: Match) -> Match? {
-  claim if result is some(outer) {
-    @matches.has(outer) and outer.covers(inner.start) and outer.covers(inner.end)
-  }
+pub spec fn is_around(outer: Match, inner: Match) -> Bool {
+  outer.word != inner.word and outer.covers(inner.start) and outer.covers(inner.end)
+}
 
-  claim if result is none {
-    not @matches.any(outer => outer.covers(inner.start) and outer.covers(inner.end))
-  }
+// Returns the first match of another word that has all the cells of this one.
+pub fn Coverage.around(self, inner: Match) -> Match? {
+  claim if result is some(outer) { @matches.has(outer) and is_around(outer, inner) }
+
+  claim if result is none { not @matches.any(outer => is_around(outer, inner)) }
 
   candidates = try @by_cell.get(inner.start)
 
   // Both are straight, so a match that has the two ends has the cells between them.
-  @matches[try candidates.first_where(index => @matches[index].cells().has(inner.end))]
+  first = try candidates.first_where(index => {
+    @matches[index].word != inner.word and @matches[index].has_cell(inner.end)
+  })
+
+  @matches[first]
 }

@@ -38,6 +38,11 @@ pub fn Cell.moved(self, direction: Direction, steps: Int) -> Cell {
   Cell { row: @row + steps * direction.row_step, column: @column + steps * direction.column_step }
 }
 
+// A diagonal step counts as one.
+pub fn Cell.steps_to(self, other: Cell) -> Int {
+  max((other.row - @row).abs(), (other.column - @column).abs())
+}
+
 pub spec fn Cell.is_steps_from(self, start: Cell, direction: Direction, steps: Int) -> Bool {
   @row == start.row + steps * direction.row_step
     and @column == start.column + steps * direction.column_step

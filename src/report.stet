@@ -5,6 +5,7 @@ import ./duplicates
 import ./findings { Advice, Finding }
 import ./grid { Cell }
 import ./letters
+import ./nested
 import ./review { Review }
 import ./solver { Match }
 import ./word_list { Entry }
@@ -47,6 +48,16 @@ fn write_duplicates<E>(review: Review, add: fn([u8]) fails E) {
   add("\nIntended words that are hidden more than once:\n")
   for duplicate in repeated {
     add("  {letters.capitals(duplicate.word)}, in {duplicate.places} places\n")
+  }
+}
+
+fn write_nested<E>(review: Review, add: fn([u8]) fails E) {
+  pairs = nested.find(review)
+  if pairs.is_empty() { return }
+  add("\nIntended words that are only inside another:\n")
+  for pair in pairs {
+    inner = letters.capitals(review.words[pair.inner.word])
+    add("  {inner}, inside {letters.capitals(review.words[pair.outer.word])}\n")
   }
 }
 
@@ -104,6 +115,7 @@ pub fn write<E>(review: Review, hidden: [Finding], add: fn([u8]) fails E) {
   }
 
   write_duplicates(review, add)
+  write_nested(review, add)
   if not review.intended.is_empty() { write_missing(review, add) }
   if not review.banned.is_empty() { write_banned(review, hidden, add) }
 }

@@ -368,7 +368,7 @@ fn draw_hidden(edit rng: random.Rng, rows: [List<Typed>]) -> Spelling {
 test "the words that are only inside another agree with comparing every word's cells" {
   set_time_limit(120s)
   var all_printed = ""
-  for seed in 0..300 {
+  for seed in 0..400 {
     Drawn { rows, dictionary, banned, .. } = draw(u64(seed))
     var rng = random.new(u64(1000 + seed))
     intended = List.filled_by(2 + rng.below(6), _ => draw_hidden(edit rng, rows))

@@ -31,8 +31,14 @@ pub proof fn size_is_the_words(found: Match, grid: Grid, words: [Word]) {
 pub fn Match.cells(self) -> List<Cell> {
   claim every cell: Cell { result.has(cell) == @covers(cell) }
 
-  steps = max((@end.row - @start.row).abs(), (@end.column - @start.column).abs())
-  List.filled_by(steps + 1, k => @start.moved(@direction, k))
+  List.filled_by(@start.steps_to(@end) + 1, k => @start.moved(@direction, k))
+}
+
+pub fn Match.has_cell(self, cell: Cell) -> Bool {
+  claim result == @covers(cell)
+
+  steps = @start.steps_to(cell)
+  steps <= @start.steps_to(@end) and @start.moved(@direction, steps) == cell
 }
 
 // A palindrome or a single letter is read from the same cells in several directions, but that's
