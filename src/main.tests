@@ -313,6 +313,28 @@ test "refuses input that it can't read, and says where" with scenarios {
   })
 }
 
+test "two puzzles in one file are refused, and so is a title with a gap under it" with scenarios {
+  problem = "this gap between rows is wider than another (remove any title or second puzzle)"
+  with_tool(() => {
+    write_file("grid", "XDX\nXOX\n\nXGX\nXXX\n")
+    write_file("words", "zoo\n")
+    write_file("meant", "dog\n")
+    expect run_command("grid words --intended meant") == refusal("grid: line 3: {problem}")
+
+    write_file("grid", "PETS\n\nDAMN\nCATS\n")
+    expect run_command("grid words") == refusal("grid: line 2: {problem}")
+  })
+}
+
+test "a grid may be double spaced, with any blank lines around it" with scenarios {
+  with_tool(() => {
+    write_file("grid", "\n\n\nX D X\n\nX O X\n \t\nX G X\n\n\n\n")
+    write_file("words", "dog\n")
+    expect run_command("grid words")
+      == CommandResult { stdout: "Word  Start  End    Direction\nDOG   r1c2   r3c2   down\n" }
+  })
+}
+
 test "a second list of intended words is refused, so that the first isn't passed over"
     with scenarios {
   with_tool(() => {
