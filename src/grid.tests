@@ -14,6 +14,29 @@ test "a mistake in a grid is refused, with its line in the file" {
   expect parse("ab\ncde") fails :uneven_row(2, 3, 2)
 }
 
+const blank_lines: List<Text> = ["", " \t", "\u{a0}\u{200b}", "\u{feff}\u{3164}"]
+
+// Returns these lines of a file as rows, and the rest as blank lines of each kind.
+fn laid_out(row_lines: [Int], line_count: Size, line_end: Str) -> Text {
+  List
+    .filled_by(line_count, at => if row_lines.has(at + 1) { "ab" } else { blank_lines[at % 4][..] })
+    .join(line_end)
+}
+
+test "every layout of nine lines is a grid if its gaps are equal, or else its widest is named" {
+  line_end = each("\n", "\r\n", "\u{c}")
+  layout = each(1..512)
+  row_lines = List.filled_by(9, at => at + 1).filter(line => ((layout >> (line - 1)) & 1) == 1)
+  gaps = List.filled_by(row_lines.size - 1, at => row_lines[at + 1] - row_lines[at] - 1)
+  outcome = "{parse(laid_out(row_lines, 9, line_end)).height()} rows" catch e { e.message() }
+  if gaps.min() == gaps.max() {
+    expect outcome == "{row_lines.size} rows"
+  } else {
+    widest = gaps.find_where(gap => gap == gaps.max()) else panic("there's a gap")
+    expect outcome.starts_with("line {row_lines[widest] + 1}: this gap")
+  }
+}
+
 test "any text is a rectangle of letters, or is refused" (text: Text) {
   grid = parse(text) catch _ { return }
   expect grid.width > 0
