@@ -29,6 +29,8 @@ None.
 - A cell holds one Unicode letter, of any alphabet, typed as one character or as a letter and its
   marks. A grid with anything else is refused, including a mark that doesn't combine with its letter
   into one character, such as a Hindi vowel sign.
+- A grid that's refused for uneven gaps names the first line of the first widest one. A character that
+  isn't a letter, or a row of the wrong length, is reported first, wherever it is.
 - A line ends at LF, CR, CR LF, a vertical tab, a form feed, U+0085, U+2028 or U+2029. The line
   numbers in messages count all of those, and don't count tabs.
 - In a word list, a tab ends an entry, and an empty entry is skipped. Spaces never separate entries,

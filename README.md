@@ -28,8 +28,10 @@ It prints:
 
 `r3c4` is row 3, column 4, counting from 1 at the top left. The longest words come first.
 
-- **The grid** has a row of letters on each line, all of one length. Spaces, tabs and blank lines
-  are ignored.
+- **The grid** has a row of letters on each line, all of one length. Spaces and tabs are ignored, and
+  so are blank lines before the first row and after the last. The rows may be double spaced, but a grid
+  is refused unless every two neighbouring rows have the same number of blank lines between them. A line
+  of only spaces, tabs or invisible characters is blank.
 - **A word list** has line ends or tabs between its entries, so it can be pasted from a spreadsheet.
   Spaces, dashes, apostrophes and full stops are ignored, so `X-ray` is found as XRAY. `--intended` is
   optional, and its words needn't be in the dictionary.
@@ -111,12 +113,14 @@ Choosing changes is slow in a huge grid whose intended or banned words have hund
 
 ## Limits
 
-Each of these can leave a word unreported, with no warning.
+Each of these can make a report wrong, with no warning.
 
 - **Spaces never separate entries,** since "polar bear" is one word. So `cat dog cow` on one line is
   one entry. Put line ends or tabs between them. A banned list is only refused for this if it has no
   single word at all. One that mixes phrases and single words is accepted, so with `damn - mild` and
   `crap` on its two lines, DAMN isn't banned.
+- **A title with no wider gap under it still counts as a row,** if it has as many letters as one. That
+  shifts every row number. A second puzzle with no wider gap above it is read as more rows too.
 - **Accents count, and the program doesn't guess a language.** So `οδός` isn't found in ΟΔΟΣ, nor the
   Turkish `sık` in SIK. A list that's typed in capitals, as the grid has them, finds those. Both i and
   ı are shown as I.

@@ -135,6 +135,7 @@ pub type GridError =
   | empty
   | not_a_letter(line: Int, character: Char)
   | uneven_row(line: Int, size: Int, width: Int)
+  | uneven_gap(line: Int)
 
 pub fn GridError.message(self) -> Text {
   match self {
@@ -143,12 +144,23 @@ pub fn GridError.message(self) -> Text {
       "line {line}: '{character}' (U+{Int(character).hex(4).upper_ascii()}) isn't a letter"
     :uneven_row(line, size, width) =>
       "line {line}: this row has {size.with_noun("letter", "letters")}, but the first has {width}"
+    :uneven_gap(line) =>
+      "line {line}: this gap between rows is wider than another (remove any title or second puzzle)"
   }
+}
+
+// Returns the first line of the first widest gap between rows, or none if they're evenly spaced.
+fn widest_gap(row_lines: [Int]) -> Int? {
+  require row_lines.size > 0
+
+  gaps = List.filled_by(row_lines.size - 1, at => row_lines[at + 1] - row_lines[at])
+  widest = try gaps.find_max_by(gap => gap)
+  if gaps.all(gap => gap == gaps[widest]) { none } else { row_lines[widest] + 1 }
 }
 
 // Reads a row from each line that isn't blank.
 pub fn parse(text: Str) -> Grid {
-  var rows = List<List<Char>>()
+  var rows = List<List<Char>>(), row_lines = List<Int>()
   for index, line in letters.split_lines(text) {
     row = letters.fold(line)
     if row.is_empty() { continue }
@@ -161,8 +173,10 @@ pub fn parse(text: Str) -> Grid {
     }
 
     rows.push(row)
+    row_lines.push(index + 1)
   }
 
   width = rows.first()?.size else fail GridError.empty
+  if widest_gap(row_lines) is some(line) { fail GridError.uneven_gap(line) }
   Grid { rows, width }
 }

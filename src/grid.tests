@@ -12,6 +12,7 @@ test "a mistake in a grid is refused, with its line in the file" {
   expect parse("a,b") fails :not_a_letter(1, ',')
   expect parse("ab\n\nc") fails :uneven_row(3, 1, 2)
   expect parse("ab\ncde") fails :uneven_row(2, 3, 2)
+  expect parse("ab\n\ncd\nef\ng") fails :uneven_row(5, 1, 2)
 }
 
 const blank_lines: List<Text> = ["", " \t", "\u{a0}\u{200b}", "\u{feff}\u{3164}"]
