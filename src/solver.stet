@@ -38,6 +38,7 @@ pub fn Match.has_cell(self, cell: Cell) -> Bool {
   claim result == @covers(cell)
 
   steps = @start.steps_to(cell)
+  prove if @start.moved(@direction, steps) == cell { cell.is_steps_from(@start, @direction, steps) }
   steps <= @start.steps_to(@end) and @start.moved(@direction, steps) == cell
 }
 
