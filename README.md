@@ -156,6 +156,8 @@ cells that a match covers, so a palindrome has two matches in one place.
 - A word counts as intended, or as banned, exactly when it's a spelling of an entry in that list.
 - An intended word counts as a duplicate exactly when it was found in more than one place, and its
   count of places is right. Each spelling is counted on its own.
+- The list of unchecked entries has each banned entry that isn't all letters, once, and nothing else.
+  Telling whether an entry is all letters is only tested.
 - The list of hidden banned words has one line for each place where one was found, and nothing else.
 - A banned word is `inside` exactly when it isn't intended, and all its cells lie in one match of an
   intended word. The word that the advice names has such a match.
@@ -180,12 +182,13 @@ cells that a match covers, so a palindrome has two matches in one place.
   refused if it's too large for the library's four gigabytes.
 - Reading the files, and ignoring case, which are tried for every letter, in either case, and every
   kind of line end. That includes working out an entry's second spelling, and that tabs and line ends
-  give the same report.
+  give the same report. It also includes refusing a grid whose rows aren't evenly spaced.
 - That a change is advised whenever the rules give one, and which it is. That includes when a line says
   `no filler to change` or `no safe change`, which match `inside` names, and the order of the lines.
 - That a changed letter reads back the same from its capital, which is tried for every letter.
 - That a banned list doesn't change the duplicates, and that one with no usable words, or only
   phrases, is refused.
+- The order of the unchecked entries, and that the all-clear is reworded whenever there are any.
 - That `--shortest` doesn't change what's printed below the table, or the warnings.
 - That `--shortest 1` gives the same report and exit code as no option, and that a bad N is refused.
 - The order and spelling of the missing words, that a duplicate is listed once, the exit codes, and

@@ -20,6 +20,7 @@ pub type Review {
   // The matches are in the report's order, so those of one word are next to each other.
   claim vocabulary.are_in_order(@words) and solver.are_in_order(@matches)
   claim @missing.all_distinct(entry => entry.word)
+  claim @unchecked.all_distinct(entry => entry.word)
 
 fn spellings_of(entries: [Entry]) -> List<Word> {
   claim every word in result { entries.any(entry => entry.has_spelling(word)) }
@@ -83,8 +84,17 @@ fn missing_entries(intended: [Entry], words: [Word], matches: [Match]) -> List<E
 
 // Returns the first entry for each banned word that no grid could hold.
 fn unchecked_entries(banned: [Entry]) -> List<Entry> {
+  claim result.all_distinct(entry => entry.word)
+  claim every entry in result { banned.has(entry) and not entry.is_all_letters() }
+  claim every entry in banned {
+    entry.is_all_letters() or result.any(listed => listed.word == entry.word)
+  }
+
   var unchecked = List<Entry>(), listed_words = Set<Word>()
   for entry in banned {
+    invariant every listed in unchecked { listed_words.has(listed.word) }
+    invariant every word in listed_words { unchecked.any(listed => listed.word == word) }
+
     if entry.is_all_letters() or listed_words.has(entry.word) { continue }
     listed_words.add(entry.word)
     unchecked.push(entry)
@@ -167,6 +177,13 @@ pub fn Review.new(
       result.intended.has(word) == intended.any(entry => entry.has_spelling(word))
         and result.banned.has(word) == banned.any(entry => entry.has_spelling(word))
     }
+  }
+
+  // The setter is told of each banned entry that can't be checked, and of no other.
+  claim if succeeds {
+    every entry in banned {
+      entry.is_all_letters() or result.unchecked.any(listed => listed.word == entry.word)
+    } and every entry in result.unchecked { banned.has(entry) and not entry.is_all_letters() }
   }
 
   // Only words from the lists are reported, and no short one that's only in the dictionary.
