@@ -156,6 +156,8 @@ cells that a match covers, so a palindrome has two matches in one place.
 - A word counts as intended, or as banned, exactly when it's a spelling of an entry in that list.
 - An intended word counts as a duplicate exactly when it was found in more than one place, and its
   count of places is right. Each spelling is counted on its own.
+- A word that's listed as only inside another is intended, and was found in exactly one place. All its
+  cells lie in a match of the different intended word that its line names.
 - The list of unchecked entries has each banned entry that isn't all letters, once, and nothing else.
   Telling whether an entry is all letters is only tested.
 - The list of hidden banned words has one line for each place where one was found, and nothing else.
@@ -171,6 +173,8 @@ cells that a match covers, so a palindrome has two matches in one place.
 - `--shortest` takes away no match of a word that's long enough, adds none, and doesn't change which
   words are missing.
 - An entry that's listed as missing is nowhere in the grid, in either spelling.
+- An intended word that has exactly one place, all inside one match of a different intended word, is
+  listed as only inside another, however short it is.
 - Wherever a banned word is hidden, in either spelling and however short, that place is listed.
 - The advised changes spoil no intended word, wherever it's hidden.
 - A banned list takes no match out of the table, and doesn't change which words are missing.
@@ -188,6 +192,8 @@ cells that a match covers, so a palindrome has two matches in one place.
 - That a changed letter reads back the same from its capital, which is tried for every letter.
 - That a banned list doesn't change the duplicates, and that one with no usable words, or only
   phrases, is refused.
+- That the words that are only inside another are listed once each, in the table's order, and that each
+  names the first match that it's inside.
 - The order of the unchecked entries, and that the all-clear is reworded whenever there are any.
 - That `--shortest` doesn't change what's printed below the table, or the warnings.
 - That `--shortest 1` gives the same report and exit code as no option, and that a bad N is refused.

@@ -1,14 +1,60 @@
 // Finds the intended words that have no place of their own, as RAIN hasn't if it's only in RAINBOW.
-import ./coverage { Coverage }
+part proofs/nested
+
+import ./coverage { Coverage, is_around }
+import ./grid { Cell, Direction, Grid }
 import ./review { Review }
-import ./solver { Match }
+import ./solver { Match, have_same_cells }
 
 pub data Nested { inner: Match, outer: Match }
 
+spec fn is_intended(found: Match, review: Review) -> Bool {
+  review.matches.has(found) and review.intended.has(review.words[found.word])
+}
+
+spec fn has_one_place(found: Match, review: Review) -> Bool {
+  every other in review.matches {
+    if other.word == found.word { have_same_cells(other, found) }
+  }
+}
+
+spec fn is_only_inside(inner: Match, outer: Match, review: Review) -> Bool {
+  is_intended(inner, review)
+    and is_intended(outer, review)
+    and inner.word != outer.word
+    and has_one_place(inner, review)
+    and every cell: Cell {
+      if inner.covers(cell) { outer.covers(cell) }
+    }
+}
+
 // Returns them in the table's order, each with the first match that it's inside.
 pub fn find(review: Review) -> List<Nested> {
+  claim every pair in result { is_only_inside(pair.inner, pair.outer, review) }
+
+  // No word goes to print without a place of its own. `Review.new` claims when the table has all of
+  // a word's matches.
+  claim every inner in review.matches {
+    every outer in review.matches {
+      if is_only_inside(inner, outer, review)
+          and review.reports_all(review.grid, review.words[inner.word]) {
+        result.any(pair => pair.inner.word == inner.word)
+      }
+    }
+  }
+
+  proof solver.runs_are_words(review.matches)
   var firsts = List<Match>(), singles = List<Match>()
-  for same_word in review.matches.chunks_by(found => found.word) {
+  runs = review.matches.chunks_by(found => found.word)
+  for at, same_word in runs {
+    invariant every found in firsts { is_intended(found, review) }
+    invariant every found in singles { is_intended(found, review) and has_one_place(found, review) }
+    invariant every i in 0..at {
+      if is_intended(runs[i][0], review) {
+        firsts.has(runs[i][0]) and if has_one_place(runs[i][0], review) { singles.has(runs[i][0]) }
+      }
+    }
+
     first = same_word[0]
     if not review.intended.has(review.words[first.word]) { continue }
     firsts.push(first)
@@ -18,5 +64,11 @@ pub fn find(review: Review) -> List<Nested> {
   // A word that's in one match of another is in all of them. So if it has a single place, the
   // other's first match has it, and there's no need to index what may be millions more.
   coverage = Coverage.of(firsts)
-  singles.filter_map(inner => coverage.around(inner).map(outer => Nested { inner, outer }))
+  pairs = singles.filter_map(inner => coverage.around(inner).map(outer => Nested { inner, outer }))
+  prove every pair in pairs { is_only_inside(pair.inner, pair.outer, review) } by {
+    solver.ends_give_all_cells(pair.inner, pair.outer, review.grid, review.words)
+  }
+
+  proof first_matches_are_enough(coverage.matches, singles, review)
+  pairs
 }
