@@ -60,6 +60,7 @@ pub fn join(grid: Grid, direction: Direction) -> Lines {
   var lines = Lines { text: [], cells: [] }
   for row in 0..grid.height() {
     for column in 0..grid.width {
+      // Only whole lines have been added so far.
       invariant lines.follows_grid(grid, direction) and lines.is_between_lines()
       invariant every done: Cell {
         if done.row < row or (done.row == row and done.column < column) {

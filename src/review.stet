@@ -217,7 +217,6 @@ pub fn Review.table_matches(self) -> [Match] {
 
   proof vocabulary.longest_come_first(@words)
   count = @matches.partition_point(found => @shows(@words[found.word]))
-  proof filter_all(@matches[..count], found => @words[found.word].size >= @shortest)
   @matches[..count]
 }
 

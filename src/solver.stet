@@ -240,7 +240,6 @@ pub proof fn runs_are_words(matches: [Match]) {
     runs_are_words(rest)
     prove first == matches.filter(found => found.word == word) by {
       filter_all(first, found => found.word == word)
-      filter_none(rest, found => found.word == word)
     }
 
     prove every run in rest.chunks_by(found => found.word) {

@@ -30,7 +30,6 @@ proof fn part_is_spelled(word: [Char], outer: Match, a: Int, b: Int, review: Rev
     }
   }
 
-  solver.size_is_the_words(outer, review.grid, review.words)
   start = Cell {
     row: outer.start.row + a * outer.direction.row_step,
     column: outer.start.column + a * outer.direction.column_step,
