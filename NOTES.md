@@ -1,7 +1,9 @@
 # Notes
 
 ## Open questions
-None.
+- **Does rule 12 cover a list that's too large to search?** A dictionary's short words take no room in
+  the search, so a list that's refused without `--shortest` may get a report with it. For now it does
+  get one, since the rule is taken to compare two reports.
 
 ## Rules that must always hold
 1. A reported word's letters are exactly the grid's letters from its start cell to its end cell, in
@@ -82,5 +84,3 @@ None.
 - Changes are advised even while an intended word is missing.
 - With `--shortest`, a list with only short words isn't an empty one, and "the table" in the rules for
   the other sections means the table without the option.
-- A dictionary's short words take no room in the search, so a list that's refused as too large may get
-  a report with `--shortest`.
