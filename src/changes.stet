@@ -1,8 +1,8 @@
 // Chooses the filler cells to change, and their new letters, so that the banned words go.
 import ./coverage { Coverage }
+import ./geometry { Match }
 import ./grid { Cell, Direction, Grid }
 import ./review { Review }
-import ./solver { Match }
 import ./word_list { Word }
 import ./word_set { WordSet, is_clear }
 

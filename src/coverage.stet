@@ -1,7 +1,7 @@
 // Which cells the intended words use. The rest are filler.
+import ./geometry { Match }
 import ./grid { Cell }
 import ./review { Review }
-import ./solver { Match }
 
 // `matches` are of intended words, in the table's order. For each cell that they use, `by_cell` has
 // the indexes of the ones that cover it.

@@ -1,6 +1,6 @@
 // Finds the intended words that someone doing the puzzle could circle in more than one place.
-import ./review { Review }
-import ./solver { Match, Place, have_same_cells }
+import ./geometry { Match, Place, have_same_cells }
+import ./review { Review, runs_are_words }
 import ./word_list { Word }
 
 pub data Duplicate { word: Word, places: Int }
@@ -54,7 +54,7 @@ pub fn find(review: Review) -> List<Duplicate> {
     }
   }
 
-  proof solver.runs_are_words(review.matches)
+  proof runs_are_words(review.matches)
   var duplicates = List<Duplicate>()
   runs = review.matches.chunks_by(found => found.word)
   for at, same_word in runs {

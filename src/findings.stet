@@ -3,9 +3,9 @@ part proofs/findings
 
 import ./changes { Change, are_for_places, are_safe_in }
 import ./coverage { Coverage }
+import ./geometry { Match, Place, have_same_cells }
 import ./grid { Cell, Direction, Grid }
 import ./review { Review }
-import ./solver { Match, Place, have_same_cells }
 import ./word_list { Word }
 
 pub type Advice = inside(Match) | change(Change) | no_filler | no_safe_change
@@ -93,10 +93,10 @@ fn advice_for(
     result is :inside(_) or every cell, _ in chosen { not found.covers(cell) }
   }
 
-  proof solver.covers_its_ends(found, review.grid, review.words)
+  proof geometry.covers_its_ends(found, review.grid, review.words)
   is_intended = review.intended.has(review.words[found.word])
   if not is_intended and coverage.around(found) is some(outer) {
-    proof solver.ends_give_all_cells(found, outer, review.grid, review.words)
+    proof geometry.ends_give_all_cells(found, outer, review.grid, review.words)
     return :inside(outer)
   }
 

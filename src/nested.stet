@@ -2,9 +2,9 @@
 part proofs/nested
 
 import ./coverage { Coverage, is_around }
+import ./geometry { Match, have_same_cells }
 import ./grid { Cell, Direction, Grid }
-import ./review { Review }
-import ./solver { Match, have_same_cells }
+import ./review { Review, runs_are_words }
 
 pub data Nested { inner: Match, outer: Match }
 
@@ -43,7 +43,7 @@ pub fn find(review: Review) -> List<Nested> {
     }
   }
 
-  proof solver.runs_are_words(review.matches)
+  proof runs_are_words(review.matches)
   var firsts = List<Match>(), singles = List<Match>()
   runs = review.matches.chunks_by(found => found.word)
   for at, same_word in runs {
@@ -66,7 +66,7 @@ pub fn find(review: Review) -> List<Nested> {
   coverage = Coverage.of(firsts)
   pairs = singles.filter_map(inner => coverage.around(inner).map(outer => Nested { inner, outer }))
   prove every pair in pairs { is_only_inside(pair.inner, pair.outer, review) } by {
-    solver.ends_give_all_cells(pair.inner, pair.outer, review.grid, review.words)
+    geometry.ends_give_all_cells(pair.inner, pair.outer, review.grid, review.words)
   }
 
   proof first_matches_are_enough(coverage.matches, singles, review)

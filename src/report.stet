@@ -3,11 +3,11 @@ import printf
 import unicode
 import ./duplicates
 import ./findings { Advice, Finding }
+import ./geometry { Match }
 import ./grid { Cell }
 import ./letters
 import ./nested
 import ./review { Review }
-import ./solver { Match }
 import ./word_list { Entry }
 
 // People count rows and columns from 1.

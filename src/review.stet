@@ -1,6 +1,9 @@
 // Works out what the setter needs to know about her puzzle.
+part proofs/review
+
+import ./geometry { Match }
 import ./grid { Cell, Direction, Grid }
-import ./solver { Match }
+import ./solver
 import ./vocabulary
 import ./word_list { Entry, Word }
 

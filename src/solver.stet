@@ -1,61 +1,9 @@
-// Finds every place in a grid where a word is hidden.
+// Finds every match of some words in a grid.
+import ./geometry { Match }
 import ./grid { Cell, Direction, Grid }
 import ./lines
 import ./search { Searcher }
 import ./word_list { Word }
-
-// `word` is an index into the words that were searched for.
-pub data Match { word: Size, start: Cell, end: Cell, direction: Direction }
-
-pub spec fn Match.is_real(self, grid: Grid, words: [Word]) -> Bool {
-  @word < words.size
-    and grid.spells(words[@word], @start, @direction)
-    and @end.is_steps_from(@start, @direction, words[@word].size - 1)
-}
-
-pub spec fn Match.size(self) -> Int {
-  max(
-    max(@end.row - @start.row, @start.row - @end.row),
-    max(@end.column - @start.column, @start.column - @end.column),
-  ) + 1
-}
-
-pub spec fn Match.covers(self, cell: Cell) -> Bool { cell.is_on_run(@start, @direction, @size()) }
-
-pub proof fn size_is_the_words(found: Match, grid: Grid, words: [Word]) {
-  require found.is_real(grid, words)
-  claim found.size() == words[found.word].size
-}
-
-// Returns the cells from the start to the end.
-pub fn Match.cells(self) -> List<Cell> {
-  claim every cell: Cell { result.has(cell) == @covers(cell) }
-
-  List.filled_by(@start.steps_to(@end) + 1, k => @start.moved(@direction, k))
-}
-
-pub fn Match.has_cell(self, cell: Cell) -> Bool {
-  claim result == @covers(cell)
-
-  steps = @start.steps_to(cell)
-  prove if @start.moved(@direction, steps) == cell { cell.is_steps_from(@start, @direction, steps) }
-  steps <= @start.steps_to(@end) and @start.moved(@direction, steps) == cell
-}
-
-// A palindrome or a single letter is read from the same cells in several directions, but that's
-// still one place.
-pub spec fn have_same_cells(a: Match, b: Match) -> Bool {
-  (a.start == b.start and a.end == b.end) or (a.start == b.end and a.end == b.start)
-}
-
-// The rows and columns of a match's two ends, whichever of them it's read from.
-pub type Place = ((Int, Int), (Int, Int))
-
-pub fn Match.place(self) -> Place {
-  start = (@start.row, @start.column)
-  end = (@end.row, @end.column)
-  if start <= end { (start, end) } else { (end, start) }
-}
 
 // No two matches have the same letters, start cell and direction.
 pub spec fn has_no_repeats(matches: [Match], words: [Word]) -> Bool {
@@ -68,18 +16,18 @@ pub spec fn has_no_repeats(matches: [Match], words: [Word]) -> Bool {
   }
 }
 
-// Of two matches of one word, this one is listed first: by row, then column, then direction.
-pub spec fn Match.is_placed_before(self, other: Match) -> Bool {
-  if @start.row != other.start.row { return @start.row < other.start.row }
-  if @start.column != other.start.column { return @start.column < other.start.column }
-  Int(@direction) < Int(other.direction)
+// Of two matches of one word, `a` is listed first: by row, then column, then direction.
+spec fn is_listed_before(a: Match, b: Match) -> Bool {
+  if a.start.row != b.start.row { return a.start.row < b.start.row }
+  if a.start.column != b.start.column { return a.start.column < b.start.column }
+  Int(a.direction) < Int(b.direction)
 }
 
 pub spec fn are_in_order(matches: [Match]) -> Bool {
   every j in 0..matches.size {
     every i in 0..j {
       matches[i].word < matches[j].word
-        or (matches[i].word == matches[j].word and matches[i].is_placed_before(matches[j]))
+        or (matches[i].word == matches[j].word and is_listed_before(matches[i], matches[j]))
     }
   }
 }
@@ -149,7 +97,9 @@ fn matches_along(grid: Grid, searcher: Searcher, direction: Direction) -> List<M
   matches
 }
 
-fn Match.key(self) -> (Int, Int, Int, Int) { (@word, @start.row, @start.column, Int(@direction)) }
+fn sort_key(found: Match) -> (Int, Int, Int, Int) {
+  (found.word, found.start.row, found.start.column, Int(found.direction))
+}
 
 // Returns the matches in order of their word, then their start cell, and then their direction.
 pub fn solve(grid: Grid, words: [Word]) -> List<Match> {
@@ -173,79 +123,10 @@ pub fn solve(grid: Grid, words: [Word]) -> List<Match> {
   searcher = Searcher(words)
   var matches = List<Match>()
   for direction in Direction.all { matches.append(matches_along(grid, searcher, direction)) }
-  matches.sort_by(found => found.key())
+  matches.sort_by(found => sort_key(found))
   for i in 1..matches.size {
-    if matches[i - 1].key() >= matches[i].key() { panic("the search found a match twice") }
+    if sort_key(matches[i - 1]) >= sort_key(matches[i]) { panic("the search found a match twice") }
   }
 
   matches
-}
-
-// Matches are straight, so one that has both ends of another has the cells between them too.
-pub proof fn ends_give_all_cells(inner: Match, outer: Match, grid: Grid, words: [Word]) {
-  require inner.is_real(grid, words) and outer.covers(inner.start) and outer.covers(inner.end)
-  claim every cell: Cell {
-    if inner.covers(cell) { outer.covers(cell) }
-  }
-
-  // The inner match runs along the outer one, forwards from its a-th cell or backwards.
-  prove every a in 0..outer.size() {
-    every b in 0..outer.size() {
-      every k in 0..inner.size() {
-        every cell: Cell {
-          if inner.start.is_steps_from(outer.start, outer.direction, a)
-              and inner.end.is_steps_from(outer.start, outer.direction, b)
-              and cell.is_steps_from(inner.start, inner.direction, k) {
-            k <= max(b - a, a - b)
-              and cell.is_steps_from(
-                outer.start,
-                outer.direction,
-                if a <= b { a + k } else { a - k },
-              )
-          }
-        }
-      }
-    }
-  }
-}
-
-pub proof fn covers_its_ends(found: Match, grid: Grid, words: [Word]) {
-  require found.is_real(grid, words)
-  claim found.covers(found.start) and found.covers(found.end)
-}
-
-spec fn is_grouped(matches: [Match]) -> Bool {
-  every j in 0..matches.size {
-    every i in 0..j { matches[i].word <= matches[j].word }
-  }
-}
-
-// When matches are in order of their words, each run of them is all the matches of one word.
-pub proof fn runs_are_words(matches: [Match]) {
-  require is_grouped(matches)
-
-  spec runs = matches.chunks_by(found => found.word)
-  claim every run in runs { run == matches.filter(found => found.word == run[0].word) }
-  claim every found in matches { runs.any(run => run[0].word == found.word) }
-  claim every run in runs { matches.has(run[0]) }
-  claim runs.all_distinct(run => run[0].word)
-
-  if matches.size > 0 {
-    size = runs[0].size
-    first = matches[..size]
-    rest = matches[size..]
-    word = matches[0].word
-    prove identical(runs, [first] + rest.chunks_by(found => found.word))
-    prove every found in rest { found.word > word }
-    runs_are_words(rest)
-    prove first == matches.filter(found => found.word == word) by {
-      filter_all(first, found => found.word == word)
-    }
-
-    prove every run in rest.chunks_by(found => found.word) {
-      run == matches.filter(found => found.word == run[0].word)
-    } by {
-      filter_none(first, found => found.word == run[0].word)
-    }
-  }
 }

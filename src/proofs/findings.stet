@@ -31,7 +31,7 @@ proof fn changes_repair(
   claim follows_advice(after, review.grid, findings) and is_repaired(after, review, findings)
 
   prove every found in review.matches { found.size() == review.words[found.word].size } by {
-    solver.size_is_the_words(found, review.grid, review.words)
+    geometry.size_is_the_words(found, review.grid, review.words)
   }
 
   prove every word: Word {

@@ -17,7 +17,7 @@ proof fn shared_cells_give_part(inner: Match, outer: Match, a: Int, b: Int, revi
   require 0 <= b < outer.size() and inner.end.is_steps_from(outer.start, outer.direction, b)
   claim is_part(review.words[inner.word], review.words[outer.word], a, b)
 
-  solver.size_is_the_words(outer, review.grid, review.words)
+  geometry.size_is_the_words(outer, review.grid, review.words)
 }
 
 proof fn part_is_spelled(word: [Char], outer: Match, a: Int, b: Int, review: Review) {
@@ -89,7 +89,7 @@ proof fn first_matches_are_enough(firsts: [Match], singles: [Match], review: Rev
       }
     }
   } by {
-    solver.covers_its_ends(inner, review.grid, review.words)
+    geometry.covers_its_ends(inner, review.grid, review.words)
     prove every first in firsts {
       if first.word == outer.word { is_around(first, inner) }
     } by {
