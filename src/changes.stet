@@ -1,4 +1,6 @@
 // Chooses the filler cells to change, and their new letters, so that the banned words go.
+part proofs/changes
+
 import ./coverage { Coverage }
 import ./geometry { Match }
 import ./grid { Cell, Direction, Grid }
@@ -69,24 +71,6 @@ pub spec fn are_for_places(
       and every other, later in changes {
         if other != cell and places[change.place].covers(other) { later.place > change.place }
       }
-  }
-}
-
-// A new word would have to run through the changed cell, so a safe change spoils no earlier one.
-proof fn stays_clear(cell: Cell, before: Grid, after: Grid, changed: Cell, words: Set<Word>) {
-  require is_clear(cell, before, words) and after.differs_only_at(before, changed)
-  require is_clear(changed, after, words)
-    or (before.has(changed) and after.letter(changed) == before.letter(changed))
-  claim is_clear(cell, after, words)
-
-  prove every word in words {
-    every start: Cell {
-      every direction: Direction {
-        if after.spells(word, start, direction) { before.spells(word, start, direction) }
-      }
-    }
-  } by {
-    grid.word_stays(after, before, word, start, direction)
   }
 }
 

@@ -1,4 +1,6 @@
 // Finds the intended words that someone doing the puzzle could circle in more than one place.
+part proofs/duplicates
+
 import ./geometry { Match, Place, have_same_cells }
 import ./review { Review, runs_are_words }
 import ./word_list { Word }
@@ -88,11 +90,4 @@ pub fn find(review: Review) -> List<Duplicate> {
   }
 
   duplicates
-}
-
-proof fn two_places_are_counted(matches: [Match]) {
-  claim place_count(matches) >= min(matches.size, 1)
-  claim (place_count(matches) <= 1) == every found in matches { have_same_cells(found, matches[0]) }
-
-  if matches.size > 0 { two_places_are_counted(matches[..matches.size - 1]) }
 }

@@ -222,58 +222,3 @@ pub fn Review.table_matches(self) -> [Match] {
   count = @matches.partition_point(found => @shows(@words[found.word]))
   @matches[..count]
 }
-
-// This has each match that the other has of a word of `shortest` letters or more.
-spec fn Review.has_matches_of(self, other: Review, shortest: Int) -> Bool {
-  every theirs in other.matches {
-    other.words[theirs.word].size < shortest or any found in @matches {
-      @words[found.word] == other.words[theirs.word]
-        and found.start == theirs.start
-        and found.direction == theirs.direction
-    }
-  }
-}
-
-spec fn Review.has_missing_of(self, other: Review) -> Bool {
-  every entry in other.missing { @missing.any(listed => listed.word == entry.word) }
-}
-
-// A banned list takes no match out of the table, and doesn't change which words are missing.
-pub proof fn banned_list_only_adds(
-  grid: Grid,
-  dictionary: [Entry],
-  intended: [Entry],
-  banned: [Entry],
-  shortest: Int,
-) {
-  claim if Review(grid, dictionary, intended, [], shortest) returns plain {
-    if Review(grid, dictionary, intended, banned, shortest) returns full {
-      if solver.search_is_complete(grid, plain.words)
-          and solver.search_is_complete(grid, full.words) {
-        full.has_matches_of(plain, 1) and full.has_missing_of(plain) and plain.has_missing_of(full)
-      }
-    }
-  }
-}
-
-// Leaving out the short words takes away no match of a longer one, adds no match, and doesn't
-// change which words are missing.
-pub proof fn only_short_words_are_left_out(
-  grid: Grid,
-  dictionary: [Entry],
-  intended: [Entry],
-  banned: [Entry],
-  shortest: Int,
-) {
-  claim if Review(grid, dictionary, intended, banned) returns full {
-    if Review(grid, dictionary, intended, banned, shortest) returns cut {
-      if solver.search_is_complete(grid, full.words)
-          and solver.search_is_complete(grid, cut.words) {
-        cut.has_matches_of(full, shortest)
-          and full.has_matches_of(cut, 1)
-          and cut.has_missing_of(full)
-          and full.has_missing_of(cut)
-      }
-    }
-  }
-}

@@ -1,4 +1,6 @@
 // Chooses the words to search for, and the order that they are reported in.
+part proofs/vocabulary
+
 import ./grid { Cell, Direction, Grid }
 import ./word_list { Word }
 
@@ -11,30 +13,6 @@ spec fn is_listed_before(a: [Char], b: [Char]) -> Bool {
 pub spec fn are_in_order(words: [Word]) -> Bool {
   every j in 0..words.size {
     every i in 0..j { is_listed_before(words[i], words[j]) }
-  }
-}
-
-pub proof fn longest_come_first(words: [Word]) {
-  require are_in_order(words)
-  claim every j in 0..words.size {
-    every i in 0..j { words[i].size >= words[j].size }
-  }
-}
-
-proof fn order_is_transitive(a: Word, b: Word, c: Word) {
-  claim if is_listed_before(a, b) and is_listed_before(b, c) { is_listed_before(a, c) }
-}
-
-proof fn neighbors_give_order(words: [Word]) {
-  require every i in 1..words.size { is_listed_before(words[i - 1], words[i]) }
-  claim are_in_order(words)
-
-  if words.size > 1 {
-    last = words.size - 1
-    neighbors_give_order(words[..last])
-    prove every i in 0..last { is_listed_before(words[i], words[last]) } by {
-      order_is_transitive(words[i], words[last - 1], words[last])
-    }
   }
 }
 
