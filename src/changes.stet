@@ -8,8 +8,9 @@ import ./review { Review }
 import ./word_list { Word }
 import ./word_set { WordSet, is_clear }
 
-// `place` is the index of the place that it was chosen for, so an earlier change has a lower one.
-pub data Change { cell: Cell, letter: Char, place: Size }
+// `match_index` is the index of the banned match that it was chosen for, so an earlier change has a
+// lower one.
+pub data Change { cell: Cell, letter: Char, match_index: Size }
 
 // ı is left out since it would be shown as I, which the setter would put in as a different letter.
 fn letters_to_try(grid: Grid) -> List<Char> {
@@ -55,51 +56,55 @@ pub spec fn are_safe_in(after: Grid, changes: Map<Cell, Change>, review: Review)
   }
 }
 
-// Each change is to a filler cell of its own place, and no earlier change is to that place.
-pub spec fn are_for_places(
+// Each change is to a filler cell of its own match, and no earlier change is to that match.
+pub spec fn are_for_matches(
   changes: Map<Cell, Change>,
-  places: [Match],
+  matches: [Match],
   coverage: Coverage,
   grid: Grid,
 ) -> Bool {
   every cell, change in changes {
     change.cell == cell
       and grid.has(cell)
-      and change.place < places.size
-      and places[change.place].covers(cell)
+      and change.match_index < matches.size
+      and matches[change.match_index].covers(cell)
       and not coverage.matches.any(found => found.covers(cell))
       and every other, later in changes {
-        if other != cell and places[change.place].covers(other) { later.place > change.place }
+        if other != cell and matches[change.match_index].covers(other) {
+          later.match_index > change.match_index
+        }
       }
   }
 }
 
-// Returns each change by its cell.
-pub fn choose(review: Review, coverage: Coverage, places: [Match]) -> Map<Cell, Change> {
-  claim are_for_places(result, places, coverage, review.grid)
+// Chooses changes for these matches of banned words, in order. Returns each change by its cell.
+pub fn choose(review: Review, coverage: Coverage, matches: [Match]) -> Map<Cell, Change> {
+  claim are_for_matches(result, matches, coverage, review.grid)
   claim any after: Grid { are_safe_in(after, result, review) }
 
   letters = letters_to_try(review.grid)
   avoided = WordSet(review.banned.union(review.intended))
   var grid = copy review.grid, changes = Map<Cell, Change>()
 
-  // Many places may share a cell that has no safe letter. It isn't tried again until the grid
+  // Many matches may share a cell that has no safe letter. It isn't tried again until the grid
   // changes.
   var stuck = Set<Cell>()
-  for place, found in places {
+  for match_index, found in matches {
     invariant has_changes(grid, review.grid, changes)
-      and are_for_places(changes, places, coverage, review.grid)
+      and are_for_matches(changes, matches, coverage, review.grid)
     invariant every cell, change in changes {
-      change.place < place and is_clear(cell, grid, avoided.words)
+      change.match_index < match_index and is_clear(cell, grid, avoided.words)
     }
 
     cells = found.cells()
     if cells.any(cell => changes.has(cell)) { continue }
     for cell in cells {
       invariant has_changes(grid, review.grid, changes)
-        and are_for_places(changes, places, coverage, review.grid)
+        and are_for_matches(changes, matches, coverage, review.grid)
       invariant every other, change in changes {
-        change.place < place and not found.covers(other) and is_clear(other, grid, avoided.words)
+        change.match_index < match_index
+          and not found.covers(other)
+          and is_clear(other, grid, avoided.words)
       }
 
       if not coverage.is_filler(cell) or stuck.has(cell) { continue }
@@ -114,7 +119,7 @@ pub fn choose(review: Review, coverage: Coverage, places: [Match]) -> Map<Cell, 
         continue
       }
 
-      changes[cell] = Change { cell, letter, place }
+      changes[cell] = Change { cell, letter, match_index }
       stuck.clear()
       break
     }

@@ -5,7 +5,7 @@ import ./geometry { Match, Place, have_same_cells }
 import ./review { Review, runs_are_words }
 import ./word_list { Word }
 
-pub data Duplicate { word: Word, places: Int }
+pub data Duplicate { word: Word, place_count: Int }
 
 // Counts the matches that aren't in the same cells as an earlier one.
 spec fn place_count(matches: [Match]) -> Int {
@@ -39,9 +39,9 @@ pub fn find(review: Review) -> List<Duplicate> {
   // Each is an intended word that has several places, and its count is exact.
   claim every duplicate in result {
     review.intended.has(duplicate.word)
-      and duplicate.places > 1
+      and duplicate.place_count > 1
       and any index, word in review.words {
-        word == duplicate.word and duplicate.places == places_of(review, index)
+        word == duplicate.word and duplicate.place_count == places_of(review, index)
       }
   }
 
@@ -62,9 +62,9 @@ pub fn find(review: Review) -> List<Duplicate> {
   for at, same_word in runs {
     invariant every duplicate in duplicates {
       review.intended.has(duplicate.word)
-        and duplicate.places > 1
+        and duplicate.place_count > 1
         and any index, word in review.words {
-          word == duplicate.word and duplicate.places == places_of(review, index)
+          word == duplicate.word and duplicate.place_count == places_of(review, index)
         }
     }
 
@@ -77,8 +77,8 @@ pub fn find(review: Review) -> List<Duplicate> {
 
     word = review.words[same_word[0].word]
     if not review.intended.has(word) { continue }
-    places = count_places(same_word)
-    if places > 1 { duplicates.push(Duplicate { word, places }) }
+    count = count_places(same_word)
+    if count > 1 { duplicates.push(Duplicate { word, place_count: count }) }
   }
 
   prove every a in review.matches {

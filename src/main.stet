@@ -2,7 +2,7 @@
 import cli
 import io
 import system
-import ./findings
+import ./banned_words
 import ./grid { Grid }
 import ./report
 import ./review { Review }
@@ -91,11 +91,11 @@ fn main() -> u8 {
     return 2
   }
 
-  hidden = findings.find(reviewed)
+  hidden = banned_words.find(reviewed)
   io.with_stdout(add => report.write(reviewed, hidden, add)) catch e {
     return io.report(101, "wordsearch: the report is incomplete: {e}")
   }
 
-  if hidden.any(finding => not finding.is_excused()) { return 3 }
+  if hidden.any(sighting => not sighting.is_excused()) { return 3 }
   if reviewed.missing.is_empty() { 0 } else { 1 }
 }

@@ -32,7 +32,7 @@ spec fn is_only_inside(inner: Match, outer: Match, review: Review) -> Bool {
 pub fn find(review: Review) -> List<Nested> {
   claim every pair in result { is_only_inside(pair.inner, pair.outer, review) }
 
-  // No word goes to print without a place of its own. `Review.new` claims when the table has all of
+  // No word goes to print without a place of its own. `Review.new` claims when a review has all of
   // a word's matches.
   claim every inner in review.matches {
     every outer in review.matches {

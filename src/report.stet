@@ -1,8 +1,8 @@
 // Writes a review for a person to read.
 import printf
 import unicode
+import ./banned_words { Advice, Sighting }
 import ./duplicates
-import ./findings { Advice, Finding }
 import ./geometry { Match }
 import ./grid { Cell }
 import ./letters
@@ -47,7 +47,7 @@ fn write_duplicates<E>(review: Review, add: fn([u8]) fails E) {
   if repeated.is_empty() { return }
   add("\nIntended words that are hidden more than once:\n")
   for duplicate in repeated {
-    add("  {letters.capitals(duplicate.word)}, in {duplicate.places} places\n")
+    add("  {letters.capitals(duplicate.word)}, in {duplicate.place_count} places\n")
   }
 }
 
@@ -84,7 +84,7 @@ fn advice_text(review: Review, advice: Advice) -> Text {
   }
 }
 
-fn write_banned<E>(review: Review, hidden: [Finding], add: fn([u8]) fails E) {
+fn write_banned<E>(review: Review, hidden: [Sighting], add: fn([u8]) fails E) {
   var all_clear = "No banned word is hidden."
   if not review.unchecked.is_empty() {
     write_entries("Banned entries that weren't checked:", review.unchecked, add)
@@ -97,16 +97,16 @@ fn write_banned<E>(review: Review, hidden: [Finding], add: fn([u8]) fails E) {
   }
 
   add("\nBanned words that are hidden:\n")
-  for finding in hidden {
-    found = finding.found
+  for sighting in hidden {
+    found = sighting.found
     word = letters.capitals(review.words[found.word])
     add("  {word}, {cell_name(found.start)} to {cell_name(found.end)}")
-    if finding.advice is some(advice) { add(": {advice_text(review, advice)}") }
+    if sighting.advice is some(advice) { add(": {advice_text(review, advice)}") }
     add("\n")
   }
 }
 
-pub fn write<E>(review: Review, hidden: [Finding], add: fn([u8]) fails E) {
+pub fn write<E>(review: Review, hidden: [Sighting], add: fn([u8]) fails E) {
   matches = review.table_matches()
   if matches.is_empty() {
     add("No words were found.\n")

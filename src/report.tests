@@ -18,7 +18,7 @@ fn report_on(
     shortest,
   )
   var printed = List<u8>()
-  write(reviewed, findings.find(reviewed), bytes => printed.extend(bytes))
+  write(reviewed, banned_words.find(reviewed), bytes => printed.extend(bytes))
   printed.utf8_lossy()
 }
 

@@ -72,7 +72,8 @@ test "an iota under a letter isn't a cell of its own" {
   expect missing_from("Ά\u{345}ΔΩ", "ιδω") == ["ιδω"]
 }
 
-// Unicode's own capitals say how a grid spells a letter out. NOTES.md asks about the exceptions.
+// Unicode's own capitals say how a grid spells a letter out. Only ß and the Latin ligatures get
+// that spelling, as README.md says.
 test "a letter whose capitals take several cells is found in them, apart from the known ones" {
   var found = "", overlooked = ""
   for code in 0..=0xffff {

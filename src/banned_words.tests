@@ -4,7 +4,7 @@ import ./word_list
 
 fn places_in(rows: Str, banned: Str) -> List<Text> {
   review = Review(grid.parse(rows), [], [], word_list.parse(banned))
-  banned_places(review).map(found => {
+  one_match_per_place(review).map(found => {
     "{letters.capitals(review.words[found.word])} {found.start.column} {found.direction.label}"
   })
 }
@@ -23,7 +23,7 @@ test "both spellings of a banned entry are listed" {
 
 fn advice_in(rows: Str, intended: Str, banned: Str) -> List<Text> {
   review = Review(grid.parse(rows), [], word_list.parse(intended), word_list.parse(banned))
-  find(review).map(finding => match finding.advice {
+  find(review).map(sighting => match sighting.advice {
     some(:inside(outer)) => "inside {letters.capitals(review.words[outer.word])}"
     some(:change(change)) => "{change.cell.row},{change.cell.column} to {change.letter}"
     some(:no_filler) => "no filler"

@@ -1,7 +1,7 @@
 // Lists the places where a banned word is hidden, and says what to do about each.
-part proofs/findings
+part proofs/banned_words
 
-import ./changes { Change, are_for_places, are_safe_in }
+import ./changes { Change, are_for_matches, are_safe_in }
 import ./coverage { Coverage }
 import ./geometry { Match, Place, have_same_cells }
 import ./grid { Cell, Direction, Grid }
@@ -10,57 +10,58 @@ import ./word_list { Word }
 
 pub type Advice = inside(Match) | change(Change) | no_filler | no_safe_change
 
-// There's no advice without intended words, since any cell might be needed.
-pub data Finding { found: Match, advice: Advice? }
+// A banned word in one place. There's no advice without intended words, since any cell might be
+// needed.
+pub data Sighting { found: Match, advice: Advice? }
 
 // A banned word that's inside an intended one, as in GRASS, doesn't keep a puzzle from passing.
-pub fn Finding.is_excused(self) -> Bool { @advice is some(:inside(_)) }
+pub fn Sighting.is_excused(self) -> Bool { @advice is some(:inside(_)) }
 
 spec fn is_same_place(a: Match, b: Match) -> Bool { a.word == b.word and have_same_cells(a, b) }
 
 // These are matches of banned words, with just one for each place of each.
-spec fn lists_each_place_once(places: [Match], review: Review) -> Bool {
-  every listed in places {
+spec fn lists_each_place_once(matches: [Match], review: Review) -> Bool {
+  every listed in matches {
     review.matches.has(listed) and review.banned.has(review.words[listed.word])
   }
     and every found in review.matches {
       if review.banned.has(review.words[found.word]) {
-        places.any(listed => is_same_place(listed, found))
+        matches.any(listed => is_same_place(listed, found))
       }
     }
-    and every j in 0..places.size {
-      every i in 0..j { not is_same_place(places[i], places[j]) }
+    and every j in 0..matches.size {
+      every i in 0..j { not is_same_place(matches[i], matches[j]) }
     }
 }
 
 // Returns the first match in each place of each banned word, in the table's order.
-fn banned_places(review: Review) -> List<Match> {
+fn one_match_per_place(review: Review) -> List<Match> {
   claim lists_each_place_once(result, review)
 
   if review.banned.is_empty() { return [] }
-  var places = List<Match>(), seen = Set<(Size, Place)>()
+  var matches = List<Match>(), seen = Set<(Size, Place)>()
   for at, found in review.matches {
-    invariant every listed in places {
+    invariant every listed in matches {
       review.matches.has(listed) and review.banned.has(review.words[listed.word])
     }
 
     invariant every other: Match {
-      seen.has((other.word, other.place())) == places.any(listed => is_same_place(listed, other))
+      seen.has((other.word, other.place())) == matches.any(listed => is_same_place(listed, other))
     }
 
     invariant every i in 0..at {
       if review.banned.has(review.words[review.matches[i].word]) {
-        places.any(listed => is_same_place(listed, review.matches[i]))
+        matches.any(listed => is_same_place(listed, review.matches[i]))
       }
     }
 
     if not review.banned.has(review.words[found.word]) { continue }
     if seen.has((found.word, found.place())) { continue }
     seen.add((found.word, found.place()))
-    places.push(found)
+    matches.push(found)
   }
 
-  places
+  matches
 }
 
 spec fn is_inside(inner: Match, outer: Match, review: Review) -> Bool {
@@ -87,7 +88,7 @@ fn advice_for(
   claim if result is :change(change) {
     any cell, own in chosen { own == change and found.covers(cell) }
       and every cell, other in chosen {
-        if found.covers(cell) { change.place <= other.place }
+        if found.covers(cell) { change.match_index <= other.match_index }
       }
   } else {
     result is :inside(_) or every cell, _ in chosen { not found.covers(cell) }
@@ -102,33 +103,33 @@ fn advice_for(
 
   cells = found.cells()
   own_changes = cells.filter_map(cell => chosen.get(cell))
-  if own_changes.min_by(change => change.place) is some(earliest) { return :change(earliest) }
+  if own_changes.min_by(change => change.match_index) is some(earliest) { return :change(earliest) }
   if cells.any(cell => coverage.is_filler(cell)) { :no_safe_change } else { :no_filler }
 }
 
-spec fn Finding.advises(self, cell: Cell, letter: Char) -> Bool {
+spec fn Sighting.advises(self, cell: Cell, letter: Char) -> Bool {
   @advice is some(:change(change)) and change.cell == cell and change.letter == letter
 }
 
 // Whether `after` is what the setter has once she's made every advised change to `before`.
-spec fn follows_advice(after: Grid, before: Grid, findings: [Finding]) -> Bool {
+spec fn follows_advice(after: Grid, before: Grid, sightings: [Sighting]) -> Bool {
   after.has_shape_of(before)
-    and every finding in findings {
-      if finding.advice is some(:change(change)) {
+    and every sighting in sightings {
+      if sighting.advice is some(:change(change)) {
         after.has(change.cell) and after.letter(change.cell) == change.letter
       }
     }
     and every cell: Cell {
       if after.has(cell) and after.letter(cell) != before.letter(cell) {
-        findings.any(finding => finding.advises(cell, after.letter(cell)))
+        sightings.any(sighting => sighting.advises(cell, after.letter(cell)))
       }
     }
 }
 
-spec fn changed_places_are_gone(after: Grid, review: Review, findings: [Finding]) -> Bool {
-  every finding in findings {
-    found = finding.found
-    if finding.advice is some(:change(_)) {
+spec fn changed_places_are_gone(after: Grid, review: Review, sightings: [Sighting]) -> Bool {
+  every sighting in sightings {
+    found = sighting.found
+    if sighting.advice is some(:change(_)) {
       not after.spells(review.words[found.word], found.start, found.direction)
     }
   }
@@ -151,20 +152,20 @@ spec fn keeps_intended_matches(after: Grid, review: Review) -> Bool {
   }
 }
 
-spec fn is_repaired(after: Grid, review: Review, findings: [Finding]) -> Bool {
-  changed_places_are_gone(after, review, findings)
+spec fn is_repaired(after: Grid, review: Review, sightings: [Sighting]) -> Bool {
+  changed_places_are_gone(after, review, sightings)
     and has_no_new_place(after, review.grid, review.banned)
     and has_no_new_place(after, review.grid, review.intended)
     and keeps_intended_matches(after, review)
 }
 
-// Wherever this word can be read, one of the places has it in those cells, from one end or the
+// Wherever this word can be read, one of the matches has it in those cells, from one end or the
 // other.
-spec fn lists_all(places: [Match], review: Review, word: Word) -> Bool {
+spec fn lists_all(matches: [Match], review: Review, word: Word) -> Bool {
   every start: Cell {
     every direction: Direction {
       if review.grid.spells(word, start, direction) {
-        any found in places {
+        any found in matches {
           review.words[found.word] == word
             and ((found.start == start and found.end.is_steps_from(start, direction, word.size - 1))
               or (found.end == start
@@ -175,24 +176,25 @@ spec fn lists_all(places: [Match], review: Review, word: Word) -> Bool {
   }
 }
 
-pub fn find(review: Review) -> List<Finding> {
-  claim lists_each_place_once(result.map(finding => finding.found), review)
+pub fn find(review: Review) -> List<Sighting> {
+  claim lists_each_place_once(result.map(sighting => sighting.found), review)
 
-  // No banned word goes to print unseen. `Review.new` claims when the table has all of its matches.
+  // No banned word goes to print unseen. `Review.new` claims when a review has all of its matches.
   claim every word in review.banned {
     if review.reports_all(review.grid, word) {
-      lists_all(result.map(finding => finding.found), review, word)
+      lists_all(result.map(sighting => sighting.found), review, word)
     }
   }
 
   // A banned word is let off exactly when it isn't intended, and is all inside a word that is.
-  claim every finding in result {
-    finding.is_excused() == any outer in review.matches { is_inside(finding.found, outer, review) }
+  claim every sighting in result {
+    sighting.is_excused()
+      == any outer in review.matches { is_inside(sighting.found, outer, review) }
   }
 
-  claim every finding in result {
-    if finding.advice is some(:inside(outer)) {
-      review.matches.has(outer) and is_inside(finding.found, outer, review)
+  claim every sighting in result {
+    if sighting.advice is some(:inside(outer)) {
+      review.matches.has(outer) and is_inside(sighting.found, outer, review)
     }
   }
 
@@ -201,27 +203,27 @@ pub fn find(review: Review) -> List<Finding> {
     follows_advice(after, review.grid, result) and is_repaired(after, review, result)
   }
 
-  places = banned_places(review)
-  proof hidden_words_are_listed(places, review)
-  if places.is_empty() or review.intended.is_empty() {
-    return places.map(found => Finding { found, advice: none })
+  matches = one_match_per_place(review)
+  proof hidden_words_are_listed(matches, review)
+  if matches.is_empty() or review.intended.is_empty() {
+    return matches.map(found => Sighting { found, advice: none })
   }
 
   coverage = Coverage(review)
-  chosen = changes.choose(review, coverage, places)
-  findings =
-    places.map(found => Finding { found, advice: advice_for(review, coverage, chosen, found) })
+  chosen = changes.choose(review, coverage, matches)
+  sightings =
+    matches.map(found => Sighting { found, advice: advice_for(review, coverage, chosen, found) })
 
-  // No change goes unsaid, since each is the earliest in the place that it was chosen for.
-  prove every cell, change in chosen { findings[change.place].advises(cell, change.letter) }
-  prove shows_all(findings, chosen)
+  // No change goes unsaid, since each is the earliest in the match that it was chosen for.
+  prove every cell, change in chosen { sightings[change.match_index].advises(cell, change.letter) }
+  prove shows_all(sightings, chosen)
   prove every after: Grid {
     if are_safe_in(after, chosen, review) {
-      follows_advice(after, review.grid, findings) and is_repaired(after, review, findings)
+      follows_advice(after, review.grid, sightings) and is_repaired(after, review, sightings)
     }
   } by {
-    changes_repair(after, review, coverage, places, chosen, findings)
+    changes_repair(after, review, coverage, matches, chosen, sightings)
   }
 
-  findings
+  sightings
 }

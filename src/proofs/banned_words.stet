@@ -1,15 +1,15 @@
 // Why every banned word is listed, and the advised changes repair a puzzle.
-part of findings
+part of banned_words
 
-// The findings advise the chosen changes, and no others.
-spec fn shows_all(findings: [Finding], chosen: Map<Cell, Change>) -> Bool {
-  every finding in findings {
-    if finding.advice is some(:change(change)) {
-      chosen.get(change.cell) == change and finding.found.covers(change.cell)
+// The sightings advise the chosen changes, and no others.
+spec fn shows_all(sightings: [Sighting], chosen: Map<Cell, Change>) -> Bool {
+  every sighting in sightings {
+    if sighting.advice is some(:change(change)) {
+      chosen.get(change.cell) == change and sighting.found.covers(change.cell)
     }
   }
     and every cell, change in chosen {
-      findings.any(finding => finding.advises(cell, change.letter))
+      sightings.any(sighting => sighting.advises(cell, change.letter))
     }
 }
 
@@ -17,18 +17,18 @@ proof fn changes_repair(
   after: Grid,
   review: Review,
   coverage: Coverage,
-  places: [Match],
+  matches: [Match],
   chosen: Map<Cell, Change>,
-  findings: [Finding],
+  sightings: [Sighting],
 ) {
-  require coverage.is_of(review) and are_for_places(chosen, places, coverage, review.grid)
-  require shows_all(findings, chosen)
-  require every finding in findings {
-    review.matches.has(finding.found) and review.banned.has(review.words[finding.found.word])
+  require coverage.is_of(review) and are_for_matches(chosen, matches, coverage, review.grid)
+  require shows_all(sightings, chosen)
+  require every sighting in sightings {
+    review.matches.has(sighting.found) and review.banned.has(review.words[sighting.found.word])
   }
 
   require are_safe_in(after, chosen, review)
-  claim follows_advice(after, review.grid, findings) and is_repaired(after, review, findings)
+  claim follows_advice(after, review.grid, sightings) and is_repaired(after, review, sightings)
 
   prove every found in review.matches { found.size() == review.words[found.word].size } by {
     geometry.size_is_the_words(found, review.grid, review.words)
@@ -56,9 +56,9 @@ proof fn changes_repair(
   }
 }
 
-proof fn hidden_words_are_listed(places: [Match], review: Review) {
-  require lists_each_place_once(places, review)
+proof fn hidden_words_are_listed(matches: [Match], review: Review) {
+  require lists_each_place_once(matches, review)
   claim every word in review.banned {
-    if review.reports_all(review.grid, word) { lists_all(places, review, word) }
+    if review.reports_all(review.grid, word) { lists_all(matches, review, word) }
   }
 }
