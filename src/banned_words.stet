@@ -21,13 +21,9 @@ spec fn is_same_place(a: Match, b: Match) -> Bool { a.word == b.word and have_sa
 
 // These are matches of banned words, with just one for each place of each.
 spec fn lists_each_place_once(matches: [Match], review: Review) -> Bool {
-  every listed in matches {
-    review.matches.has(listed) and review.banned.has(review.words[listed.word])
-  }
+  every listed in matches { review.matches.has(listed) and review.bans(listed) }
     and every found in review.matches {
-      if review.banned.has(review.words[found.word]) {
-        matches.any(listed => is_same_place(listed, found))
-      }
+      if review.bans(found) { matches.any(listed => is_same_place(listed, found)) }
     }
     and every j in 0..matches.size {
       every i in 0..j { not is_same_place(matches[i], matches[j]) }
@@ -41,21 +37,19 @@ fn one_match_per_place(review: Review) -> List<Match> {
   if review.banned.is_empty() { return [] }
   var matches = List<Match>(), seen = Set<(Size, Place)>()
   for at, found in review.matches {
-    invariant every listed in matches {
-      review.matches.has(listed) and review.banned.has(review.words[listed.word])
-    }
+    invariant every listed in matches { review.matches.has(listed) and review.bans(listed) }
 
     invariant every other: Match {
       seen.has((other.word, other.place())) == matches.any(listed => is_same_place(listed, other))
     }
 
     invariant every i in 0..at {
-      if review.banned.has(review.words[review.matches[i].word]) {
+      if review.bans(review.matches[i]) {
         matches.any(listed => is_same_place(listed, review.matches[i]))
       }
     }
 
-    if not review.banned.has(review.words[found.word]) { continue }
+    if not review.is_banned(found) { continue }
     if seen.has((found.word, found.place())) { continue }
     seen.add((found.word, found.place()))
     matches.push(found)
@@ -65,11 +59,7 @@ fn one_match_per_place(review: Review) -> List<Match> {
 }
 
 spec fn is_inside(inner: Match, outer: Match, review: Review) -> Bool {
-  not review.intended.has(review.words[inner.word])
-    and review.intended.has(review.words[outer.word])
-    and every cell: Cell {
-      if inner.covers(cell) { outer.covers(cell) }
-    }
+  not review.intends(inner) and review.intends(outer) and inner.lies_within(outer)
 }
 
 fn advice_for(
@@ -95,8 +85,7 @@ fn advice_for(
   }
 
   proof geometry.covers_its_ends(found, review.grid, review.words)
-  is_intended = review.intended.has(review.words[found.word])
-  if not is_intended and coverage.around(found) is some(outer) {
+  if not review.is_intended(found) and coverage.around(found) is some(outer) {
     proof geometry.ends_give_all_cells(found, outer, review.grid, review.words)
     return :inside(outer)
   }
@@ -147,8 +136,9 @@ spec fn has_no_new_place(after: Grid, before: Grid, words: Set<Word>) -> Bool {
 
 spec fn keeps_intended_matches(after: Grid, review: Review) -> Bool {
   every found in review.matches {
-    word = review.words[found.word]
-    if review.intended.has(word) { after.spells(word, found.start, found.direction) }
+    if review.intends(found) {
+      after.spells(review.words[found.word], found.start, found.direction)
+    }
   }
 }
 

@@ -24,15 +24,14 @@ spec fn is_index(by_cell: Map<Cell, List<Size>>, matches: [Match], count: Int) -
 
 pub spec fn Coverage.is_of(self, review: Review) -> Bool {
   every found: Match {
-    @matches.has(found)
-      == (review.matches.has(found) and review.intended.has(review.words[found.word]))
+    @matches.has(found) == (review.matches.has(found) and review.intends(found))
   }
 }
 
 pub fn Coverage.new(review: Review) -> Coverage {
   claim result.is_of(review)
 
-  Coverage.of(review.matches.filter(found => review.intended.has(review.words[found.word])))
+  Coverage.of(review.matches.filter(found => review.is_intended(found)))
 }
 
 pub fn Coverage.of(take matches: List<Match>) -> Coverage {

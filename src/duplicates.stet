@@ -48,9 +48,7 @@ pub fn find(review: Review) -> List<Duplicate> {
   // No second answer goes unseen: an intended word in two sets of cells is always listed.
   claim every a in review.matches {
     every b in review.matches {
-      if a.word == b.word
-          and review.intended.has(review.words[a.word])
-          and not have_same_cells(a, b) {
+      if a.word == b.word and review.intends(a) and not have_same_cells(a, b) {
         result.any(duplicate => duplicate.word == review.words[a.word])
       }
     }
@@ -69,16 +67,17 @@ pub fn find(review: Review) -> List<Duplicate> {
     }
 
     invariant every i in 0..at {
-      if review.intended.has(review.words[runs[i][0].word])
-          and places_of(review, runs[i][0].word) > 1 {
+      if review.intends(runs[i][0]) and places_of(review, runs[i][0].word) > 1 {
         duplicates.any(duplicate => duplicate.word == review.words[runs[i][0].word])
       }
     }
 
-    word = review.words[same_word[0].word]
-    if not review.intended.has(word) { continue }
+    first = same_word[0]
+    if not review.is_intended(first) { continue }
     count = count_places(same_word)
-    if count > 1 { duplicates.push(Duplicate { word, place_count: count }) }
+    if count > 1 {
+      duplicates.push(Duplicate { word: review.words[first.word], place_count: count })
+    }
   }
 
   prove every a in review.matches {

@@ -22,6 +22,13 @@ pub spec fn Match.size(self) -> Int {
 
 pub spec fn Match.covers(self, cell: Cell) -> Bool { cell.is_on_run(@start, @direction, @size()) }
 
+// The other match has all the cells of this one, whichever way each of them reads.
+pub spec fn Match.lies_within(self, outer: Match) -> Bool {
+  every cell: Cell {
+    if @covers(cell) { outer.covers(cell) }
+  }
+}
+
 // Returns the cells from the start to the end.
 pub fn Match.cells(self) -> List<Cell> {
   claim every cell: Cell { result.has(cell) == @covers(cell) }

@@ -8,10 +8,6 @@ import ./review { Review, runs_are_words }
 
 pub data Nested { inner: Match, outer: Match }
 
-spec fn is_intended(found: Match, review: Review) -> Bool {
-  review.matches.has(found) and review.intended.has(review.words[found.word])
-}
-
 spec fn has_one_place(found: Match, review: Review) -> Bool {
   every other in review.matches {
     if other.word == found.word { have_same_cells(other, found) }
@@ -19,13 +15,13 @@ spec fn has_one_place(found: Match, review: Review) -> Bool {
 }
 
 spec fn is_only_inside(inner: Match, outer: Match, review: Review) -> Bool {
-  is_intended(inner, review)
-    and is_intended(outer, review)
+  review.matches.has(inner)
+    and review.matches.has(outer)
+    and review.intends(inner)
+    and review.intends(outer)
     and inner.word != outer.word
     and has_one_place(inner, review)
-    and every cell: Cell {
-      if inner.covers(cell) { outer.covers(cell) }
-    }
+    and inner.lies_within(outer)
 }
 
 // Returns them in the table's order, each with the first match that it's inside.
@@ -47,16 +43,19 @@ pub fn find(review: Review) -> List<Nested> {
   var firsts = List<Match>(), singles = List<Match>()
   runs = review.matches.chunks_by(found => found.word)
   for at, same_word in runs {
-    invariant every found in firsts { is_intended(found, review) }
-    invariant every found in singles { is_intended(found, review) and has_one_place(found, review) }
+    invariant every found in firsts { review.matches.has(found) and review.intends(found) }
+    invariant every found in singles {
+      review.matches.has(found) and review.intends(found) and has_one_place(found, review)
+    }
+
     invariant every i in 0..at {
-      if is_intended(runs[i][0], review) {
+      if review.intends(runs[i][0]) {
         firsts.has(runs[i][0]) and if has_one_place(runs[i][0], review) { singles.has(runs[i][0]) }
       }
     }
 
     first = same_word[0]
-    if not review.intended.has(review.words[first.word]) { continue }
+    if not review.is_intended(first) { continue }
     firsts.push(first)
     if same_word.all(found => found.place() == first.place()) { singles.push(first) }
   }

@@ -37,8 +37,7 @@ fn write_matches<E>(review: Review, matches: [Match], add: fn([u8]) fails E) {
     start = cell_name(found.start).pad_end(cell_width)
     end = cell_name(found.end).pad_end(cell_width)
     add("{word}  {start}  {end}  {found.direction.label}")
-    folded = review.words[found.word]
-    add(line_ending(review.intended.has(folded), review.banned.has(folded)))
+    add(line_ending(review.is_intended(found), review.is_banned(found)))
   }
 }
 

@@ -25,6 +25,22 @@ pub type Review {
   claim @missing.all_distinct(entry => entry.word)
   claim @unchecked.all_distinct(entry => entry.word)
 
+// The claims are stated with these two, and the code calls `is_intended` and `is_banned`.
+pub spec fn Review.intends(self, found: Match) -> Bool { @intended.has(@words[found.word]) }
+pub spec fn Review.bans(self, found: Match) -> Bool { @banned.has(@words[found.word]) }
+
+pub fn Review.is_intended(self, found: Match) -> Bool {
+  claim result == @intends(found)
+
+  @intended.has(@words[found.word])
+}
+
+pub fn Review.is_banned(self, found: Match) -> Bool {
+  claim result == @bans(found)
+
+  @banned.has(@words[found.word])
+}
+
 fn spellings_of(entries: [Entry]) -> List<Word> {
   claim every word in result { entries.any(entry => entry.has_spelling(word)) }
   claim every entry in entries {

@@ -24,7 +24,7 @@ proof fn changes_repair(
   require coverage.is_of(review) and are_for_matches(chosen, matches, coverage, review.grid)
   require shows_all(sightings, chosen)
   require every sighting in sightings {
-    review.matches.has(sighting.found) and review.banned.has(review.words[sighting.found.word])
+    review.matches.has(sighting.found) and review.bans(sighting.found)
   }
 
   require are_safe_in(after, chosen, review)
@@ -48,7 +48,7 @@ proof fn changes_repair(
   }
 
   prove every found in review.matches {
-    if review.intended.has(review.words[found.word]) {
+    if review.intends(found) {
       after.spells(review.words[found.word], found.start, found.direction)
     }
   } by {

@@ -14,9 +14,7 @@ pub proof fn covers_its_ends(found: Match, grid: Grid, words: [Word]) {
 // Matches are straight, so one that has both ends of another has the cells between them too.
 pub proof fn ends_give_all_cells(inner: Match, outer: Match, grid: Grid, words: [Word]) {
   require inner.is_real(grid, words) and outer.covers(inner.start) and outer.covers(inner.end)
-  claim every cell: Cell {
-    if inner.covers(cell) { outer.covers(cell) }
-  }
+  claim inner.lies_within(outer)
 
   // The inner match runs along the outer one, forwards from its a-th cell or backwards.
   prove every a in 0..outer.size() {

@@ -73,7 +73,7 @@ proof fn every_match_is_around(inner: Match, outer: Match, other: Match, review:
 proof fn first_matches_are_enough(firsts: [Match], singles: [Match], review: Review) {
   require every found in firsts + singles { review.matches.has(found) }
   require every found in review.matches {
-    if is_intended(found, review) {
+    if review.intends(found) {
       firsts.any(first => first.word == found.word)
         and if has_one_place(found, review) { singles.any(first => first.word == found.word) }
     }
