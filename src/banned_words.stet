@@ -30,7 +30,7 @@ spec fn lists_each_place_once(matches: [Match], review: Review) -> Bool {
     }
 }
 
-// Returns the first match in each place of each banned word, in the table's order.
+// Returns the first match in each place of each banned word, in the review's order.
 fn one_match_per_place(review: Review) -> List<Match> {
   claim lists_each_place_once(result, review)
 
@@ -85,7 +85,7 @@ fn advice_for(
   }
 
   proof geometry.covers_its_ends(found, review.grid, review.words)
-  if not review.is_intended(found) and coverage.around(found) is some(outer) {
+  if not review.is_intended(found) and coverage.intended.around(found) is some(outer) {
     proof geometry.ends_give_all_cells(found, outer, review.grid, review.words)
     return :inside(outer)
   }

@@ -68,7 +68,7 @@ pub spec fn are_for_matches(
       and grid.has(cell)
       and change.match_index < matches.size
       and matches[change.match_index].covers(cell)
-      and not coverage.matches.any(found => found.covers(cell))
+      and not coverage.intended.matches.any(found => found.covers(cell))
       and every other, later in changes {
         if other != cell and matches[change.match_index].covers(other) {
           later.match_index > change.match_index

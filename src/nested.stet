@@ -1,7 +1,7 @@
 // Finds the intended words that have no place of their own, as RAIN hasn't if it's only in RAINBOW.
 part proofs/nested
 
-import ./coverage { Coverage, is_around }
+import ./cell_index { CellIndex, is_around }
 import ./geometry { Match, have_same_cells }
 import ./grid { Cell, Direction, Grid }
 import ./review { Review, runs_are_words }
@@ -24,7 +24,7 @@ spec fn is_only_inside(inner: Match, outer: Match, review: Review) -> Bool {
     and inner.lies_within(outer)
 }
 
-// Returns them in the table's order, each with the first match that it's inside.
+// Returns them in the review's order, each with the first match that it's inside.
 pub fn find(review: Review) -> List<Nested> {
   claim every pair in result { is_only_inside(pair.inner, pair.outer, review) }
 
@@ -62,12 +62,12 @@ pub fn find(review: Review) -> List<Nested> {
 
   // A word that's in one match of another is in all of them. So if it has a single place, the
   // other's first match has it, and there's no need to index what may be millions more.
-  coverage = Coverage.of(firsts)
-  pairs = singles.filter_map(inner => coverage.around(inner).map(outer => Nested { inner, outer }))
+  index = CellIndex(firsts)
+  pairs = singles.filter_map(inner => index.around(inner).map(outer => Nested { inner, outer }))
   prove every pair in pairs { is_only_inside(pair.inner, pair.outer, review) } by {
     geometry.ends_give_all_cells(pair.inner, pair.outer, review.grid, review.words)
   }
 
-  proof first_matches_are_enough(coverage.matches, singles, review)
+  proof first_matches_are_enough(index.matches, singles, review)
   pairs
 }
