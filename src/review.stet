@@ -87,18 +87,9 @@ fn missing_entries(intended: [Entry], words: [Word], matches: [Match]) -> List<E
     found_words.add(words[found.word])
   }
 
-  var missing = List<Entry>(), listed_words = Set<Word>()
-  for entry in intended {
-    invariant every listed in missing { listed_words.has(listed.word) }
-    invariant every word in listed_words { missing.any(listed => listed.word == word) }
-
-    is_found = entry.spellings().any(word => found_words.has(word))
-    if is_found or listed_words.has(entry.word) { continue }
-    listed_words.add(entry.word)
-    missing.push(entry)
-  }
-
-  missing
+  word_list.once_each(
+    intended.filter(entry => not entry.spellings().any(word => found_words.has(word)))
+  )
 }
 
 // Returns the first entry for each banned word that no grid could hold.
@@ -109,17 +100,7 @@ fn unchecked_entries(banned: [Entry]) -> List<Entry> {
     entry.is_all_letters() or result.any(listed => listed.word == entry.word)
   }
 
-  var unchecked = List<Entry>(), listed_words = Set<Word>()
-  for entry in banned {
-    invariant every listed in unchecked { listed_words.has(listed.word) }
-    invariant every word in listed_words { unchecked.any(listed => listed.word == word) }
-
-    if entry.is_all_letters() or listed_words.has(entry.word) { continue }
-    listed_words.add(entry.word)
-    unchecked.push(entry)
-  }
-
-  unchecked
+  word_list.once_each(banned.filter(entry => not entry.is_all_letters()))
 }
 
 // There's a match for every place where this word can be read.
@@ -228,13 +209,11 @@ pub fn Review.new(
   }
 }
 
-fn Review.shows(self, word: Word) -> Bool { word.size >= @shortest }
-
 // The longest words come first, so the table is the start of the matches, and needs no copy.
 pub fn Review.table_matches(self) -> [Match] {
   claim result == @matches.filter(found => @words[found.word].size >= @shortest)
 
   proof vocabulary.longest_come_first(@words)
-  count = @matches.partition_point(found => @shows(@words[found.word]))
+  count = @matches.partition_point(found => @words[found.word].size >= @shortest)
   @matches[..count]
 }

@@ -66,6 +66,25 @@ pub fn parse(text: Str) -> List<Entry> {
   entries
 }
 
+// Returns the first entry for each word, in the list's order.
+pub fn once_each(take entries: List<Entry>) -> List<Entry> {
+  claim result.all_distinct(entry => entry.word)
+  claim every entry in result { (old entries).has(entry) }
+  claim every entry in old entries { result.any(first => first.word == entry.word) }
+
+  var firsts = List<Entry>(), seen = Set<Word>()
+  for entry in take entries {
+    invariant every first in firsts { seen.has(first.word) }
+    invariant every word in seen { firsts.any(first => first.word == word) }
+
+    if seen.has(entry.word) { continue }
+    seen.add(entry.word)
+    firsts.push(entry)
+  }
+
+  firsts
+}
+
 // A grid has only letters, so an entry with anything else in each spelling can never be found.
 pub fn Entry.is_all_letters(self) -> Bool {
   @spellings().any(word => word.all(c => unicode.is_letter(c)))

@@ -41,3 +41,8 @@ test "an accent after a ligature joins its last letter, so the entry can be foun
   expect spellings_in(text) == ["\u{fb01}\u{301}N FÍN", "ß2 SS2"]
   expect parse(text).map(entry => entry.is_all_letters()) == [true, false]
 }
+
+test "entries with the same letters are listed once, as they were first typed" {
+  expect once_each(parse("Fuß\nox\nFUẞ\nFuss\nO-X")).map(entry => entry.typed)
+    == ["Fuß", "ox", "Fuss"]
+}
