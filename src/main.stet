@@ -2,11 +2,10 @@
 import cli
 import io
 import system
-import ./banned_words
 import ./grid { Grid }
 import ./report
-import ./review { Review }
 import ./search { TooManyWords }
+import ./sections { Sections }
 import ./word_list { Entry }
 
 // Finds every word of a word list that's hidden in a grid of letters, in all eight directions.
@@ -74,28 +73,27 @@ fn read_banned_list(file: cli.File) -> List<Entry> {
   entries
 }
 
-fn review_files(options: Options) -> Review {
+fn check_files(options: Options) -> Sections {
   puzzle = read_grid(options.grid)
   dictionary = read_word_list(options.words)
   intended: List<Entry> = if options.intended is some(file) { read_word_list(file) } else { [] }
   banned: List<Entry> = if options.banned is some(file) { read_banned_list(file) } else { [] }
-  Review(puzzle, dictionary, intended, banned, options.shortest) catch TooManyWords {} {
+  Sections(puzzle, dictionary, intended, banned, options.shortest) catch TooManyWords {} {
     fail BadInput { message: "the word list is too large to search in four gigabytes" }
   }
 }
 
 fn main() -> u8 {
   options = cli.read<Options>("wordsearch", reject_repeats: true) catch e { return cli.report(e) }
-  reviewed = review_files(options) catch e {
+  sections = check_files(options) catch e {
     complain(e.message)
     return 2
   }
 
-  hidden = banned_words.find(reviewed)
-  io.with_stdout(add => report.write(reviewed, hidden, add)) catch e {
+  io.with_stdout(add => report.write(sections, add)) catch e {
     return io.report(101, "wordsearch: the report is incomplete: {e}")
   }
 
-  if hidden.any(sighting => not sighting.is_excused()) { return 3 }
-  if reviewed.missing.is_empty() { 0 } else { 1 }
+  if sections.sightings.any(sighting => not sighting.is_excused()) { return 3 }
+  if sections.missing.is_empty() { 0 } else { 1 }
 }

@@ -1,13 +1,14 @@
-// Writes a review for a person to read.
+// Writes the report's sections for a person to read.
 import printf
 import unicode
-import ./banned_words { Advice, Sighting }
-import ./duplicates
+import ./banned_words { Advice }
+import ./duplicates { Duplicate }
 import ./geometry { Match }
 import ./grid { Cell }
 import ./letters
-import ./nested
+import ./nested { Nested }
 import ./review { Review }
+import ./sections { Sections }
 import ./word_list { Entry }
 
 // People count rows and columns from 1.
@@ -41,8 +42,7 @@ fn write_matches<E>(review: Review, matches: [Match], add: fn([u8]) fails E) {
   }
 }
 
-fn write_duplicates<E>(review: Review, add: fn([u8]) fails E) {
-  repeated = duplicates.find(review)
+fn write_duplicates<E>(repeated: [Duplicate], add: fn([u8]) fails E) {
   if repeated.is_empty() { return }
   add("\nIntended words that are hidden more than once:\n")
   for duplicate in repeated {
@@ -50,8 +50,7 @@ fn write_duplicates<E>(review: Review, add: fn([u8]) fails E) {
   }
 }
 
-fn write_nested<E>(review: Review, add: fn([u8]) fails E) {
-  pairs = nested.find(review)
+fn write_nested<E>(review: Review, pairs: [Nested], add: fn([u8]) fails E) {
   if pairs.is_empty() { return }
   add("\nIntended words that are only inside another:\n")
   for pair in pairs {
@@ -65,13 +64,13 @@ fn write_entries<E>(heading: Str, entries: [Entry], add: fn([u8]) fails E) {
   for entry in entries { add("  {printf.replace_control_chars(entry.typed)}\n") }
 }
 
-fn write_missing<E>(review: Review, add: fn([u8]) fails E) {
-  if review.missing.is_empty() {
+fn write_missing<E>(missing: [Entry], add: fn([u8]) fails E) {
+  if missing.is_empty() {
     add("\nNo intended word is missing.\n")
     return
   }
 
-  write_entries("Intended words that are missing:", review.missing, add)
+  write_entries("Intended words that are missing:", missing, add)
 }
 
 fn advice_text(review: Review, advice: Advice) -> Text {
@@ -83,20 +82,21 @@ fn advice_text(review: Review, advice: Advice) -> Text {
   }
 }
 
-fn write_banned<E>(review: Review, hidden: [Sighting], add: fn([u8]) fails E) {
+fn write_banned<E>(sections: Sections, add: fn([u8]) fails E) {
+  review = sections.review
   var all_clear = "No banned word is hidden."
-  if not review.unchecked.is_empty() {
-    write_entries("Banned entries that weren't checked:", review.unchecked, add)
+  if not sections.unchecked.is_empty() {
+    write_entries("Banned entries that weren't checked:", sections.unchecked, add)
     all_clear = "No banned word that was checked is hidden."
   }
 
-  if hidden.is_empty() {
+  if sections.sightings.is_empty() {
     add("\n{all_clear}\n")
     return
   }
 
   add("\nBanned words that are hidden:\n")
-  for sighting in hidden {
+  for sighting in sections.sightings {
     found = sighting.found
     word = letters.capitals(review.words[found.word])
     add("  {word}, {cell_name(found.start)} to {cell_name(found.end)}")
@@ -105,7 +105,8 @@ fn write_banned<E>(review: Review, hidden: [Sighting], add: fn([u8]) fails E) {
   }
 }
 
-pub fn write<E>(review: Review, hidden: [Sighting], add: fn([u8]) fails E) {
+pub fn write<E>(sections: Sections, add: fn([u8]) fails E) {
+  review = sections.review
   matches = review.table_matches()
   if matches.is_empty() {
     add("No words were found.\n")
@@ -113,8 +114,8 @@ pub fn write<E>(review: Review, hidden: [Sighting], add: fn([u8]) fails E) {
     write_matches(review, matches, add)
   }
 
-  write_duplicates(review, add)
-  write_nested(review, add)
-  if not review.intended.is_empty() { write_missing(review, add) }
-  if not review.banned.is_empty() { write_banned(review, hidden, add) }
+  write_duplicates(sections.duplicates, add)
+  write_nested(review, sections.nested, add)
+  if not review.intended.is_empty() { write_missing(sections.missing, add) }
+  if not review.banned.is_empty() { write_banned(sections, add) }
 }

@@ -10,7 +10,7 @@ fn report_on(
   banned: Str = "",
   shortest: Int = 1,
 ) -> Text {
-  reviewed = Review(
+  sections = Sections(
     grid.parse(rows),
     word_list.parse(dictionary),
     word_list.parse(intended),
@@ -18,7 +18,7 @@ fn report_on(
     shortest,
   )
   var printed = List<u8>()
-  write(reviewed, banned_words.find(reviewed), bytes => printed.extend(bytes))
+  write(sections, bytes => printed.extend(bytes))
   printed.utf8_lossy()
 }
 

@@ -1,4 +1,4 @@
-// Works out what the setter needs to know about her puzzle.
+// Searches a puzzle for the words of the setter's lists. The report's sections all start from this.
 part proofs/review
 
 import ./geometry { Match }
@@ -14,16 +14,12 @@ pub type Review {
   pub readonly matches: List<Match>,
   pub readonly intended: Set<Word>,
   pub readonly banned: Set<Word>,
-  pub readonly missing: List<Entry>,
-  pub readonly unchecked: List<Entry>,
   shortest: Int,  // This is private, since nothing but the table may depend on it.
 }
   claim every found in @matches { found.is_real(@grid, @words) }
   claim @words.all_distinct(word => word) and solver.has_no_repeats(@matches, @words)
   // The matches are in the report's order, so those of one word are next to each other.
   claim vocabulary.are_in_order(@words) and solver.are_in_order(@matches)
-  claim @missing.all_distinct(entry => entry.word)
-  claim @unchecked.all_distinct(entry => entry.word)
 
 // The claims are stated with these two, and the code calls `is_intended` and `is_banned`.
 pub spec fn Review.intends(self, found: Match) -> Bool { @intended.has(@words[found.word]) }
@@ -66,43 +62,6 @@ fn words_that_count(dictionary: [Entry], others: [Entry], shortest: Int) -> List
   words
 }
 
-// Returns the first entry for each intended word that has no match in either spelling.
-fn missing_entries(intended: [Entry], words: [Word], matches: [Match]) -> List<Entry> {
-  require every found in matches { found.word < words.size }
-  claim result.all_distinct(entry => entry.word)
-  claim every entry in result {
-    intended.has(entry) and not matches.any(found => entry.has_spelling(words[found.word]))
-  }
-
-  claim every entry in intended {
-    result.any(listed => listed.word == entry.word)
-      or matches.any(found => entry.has_spelling(words[found.word]))
-  }
-
-  var found_words = Set<Word>()
-  for at, found in matches {
-    invariant every word in found_words { matches.any(other => words[other.word] == word) }
-    invariant every i in 0..at { found_words.has(words[matches[i].word]) }
-
-    found_words.add(words[found.word])
-  }
-
-  word_list.once_each(
-    intended.filter(entry => not entry.spellings().any(word => found_words.has(word)))
-  )
-}
-
-// Returns the first entry for each banned word that no grid could hold.
-fn unchecked_entries(banned: [Entry]) -> List<Entry> {
-  claim result.all_distinct(entry => entry.word)
-  claim every entry in result { banned.has(entry) and not entry.is_all_letters() }
-  claim every entry in banned {
-    entry.is_all_letters() or result.any(listed => listed.word == entry.word)
-  }
-
-  word_list.once_each(banned.filter(entry => not entry.is_all_letters()))
-}
-
 // There's a match for every place where this word can be read.
 pub spec fn Review.reports_all(self, grid: Grid, word: Word) -> Bool {
   every start: Cell {
@@ -131,16 +90,6 @@ pub fn Review.new(
 
   claim if succeeds { result.grid == grid and result.shortest == shortest }
 
-  // No puzzle passes with an intended word left out: unless it's listed as missing, it's there.
-  claim if succeeds {
-    every entry in intended {
-      result.missing.any(listed => listed.word == entry.word) or any found in result.matches {
-        word = result.words[found.word]
-        entry.has_spelling(word) and grid.spells(word, found.start, found.direction)
-      }
-    }
-  }
-
   // No rude word goes to print unseen: wherever an intended or a banned word is hidden, in either
   // spelling, it has a match. So does a dictionary's word, if it's long enough.
   claim if succeeds and solver.search_is_complete(grid, result.words) {
@@ -159,31 +108,11 @@ pub fn Review.new(
     }
   }
 
-  // The setter is never told that a word is missing when it's there, or when she didn't intend it.
-  claim if succeeds and solver.search_is_complete(grid, result.words) {
-    every entry in result.missing {
-      every word: Word {
-        if entry.has_spelling(word) { not grid.hides(word) }
-      }
-    }
-  }
-
-  claim if succeeds {
-    every entry in result.missing { intended.has(entry) }
-  }
-
   claim if succeeds {
     every word: Word {
       result.intended.has(word) == intended.any(entry => entry.has_spelling(word))
         and result.banned.has(word) == banned.any(entry => entry.has_spelling(word))
     }
-  }
-
-  // The setter is told of each banned entry that can't be checked, and of no other.
-  claim if succeeds {
-    every entry in banned {
-      entry.is_all_letters() or result.unchecked.any(listed => listed.word == entry.word)
-    } and every entry in result.unchecked { banned.has(entry) and not entry.is_all_letters() }
   }
 
   // Only words from the lists are reported, and no short one that's only in the dictionary.
@@ -196,15 +125,12 @@ pub fn Review.new(
 
   words = vocabulary.words_to_seek(grid, words_that_count(dictionary, intended + banned, shortest))
   matches = solver.solve(grid, words)
-  missing = missing_entries(intended, words, matches)
   Review {
     grid,
     words,
     matches,
     intended: Set.of(spellings_of(intended)),
     banned: Set.of(spellings_of(banned)),
-    missing,
-    unchecked: unchecked_entries(banned),
     shortest,
   }
 }

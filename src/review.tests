@@ -1,7 +1,8 @@
 import unicode
+import ./sections { Sections }
 
 fn missing_from(rows: Str, intended: Str) -> List<Text> {
-  Review(grid.parse(rows), [], word_list.parse(intended)).missing.map(entry => entry.typed)
+  Sections(grid.parse(rows), [], word_list.parse(intended)).missing.map(entry => entry.typed)
 }
 
 test "a word may fill the longest line of the grid, but not be longer" {

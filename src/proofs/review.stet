@@ -48,11 +48,7 @@ spec fn Review.has_matches_of(self, other: Review, shortest: Int) -> Bool {
   }
 }
 
-spec fn Review.has_missing_of(self, other: Review) -> Bool {
-  every entry in other.missing { @missing.any(listed => listed.word == entry.word) }
-}
-
-// A banned list takes no match out of the table, and doesn't change which words are missing.
+// A banned list takes no match out of the table.
 pub proof fn banned_list_only_adds(
   grid: Grid,
   dictionary: [Entry],
@@ -64,14 +60,13 @@ pub proof fn banned_list_only_adds(
     if Review(grid, dictionary, intended, banned, shortest) returns full {
       if solver.search_is_complete(grid, plain.words)
           and solver.search_is_complete(grid, full.words) {
-        full.has_matches_of(plain, 1) and full.has_missing_of(plain) and plain.has_missing_of(full)
+        full.has_matches_of(plain, 1)
       }
     }
   }
 }
 
-// Leaving out the short words takes away no match of a longer one, adds no match, and doesn't
-// change which words are missing.
+// Leaving out the short words takes away no match of a longer one, and adds no match.
 pub proof fn only_short_words_are_left_out(
   grid: Grid,
   dictionary: [Entry],
@@ -83,10 +78,7 @@ pub proof fn only_short_words_are_left_out(
     if Review(grid, dictionary, intended, banned, shortest) returns cut {
       if solver.search_is_complete(grid, full.words)
           and solver.search_is_complete(grid, cut.words) {
-        cut.has_matches_of(full, shortest)
-          and full.has_matches_of(cut, 1)
-          and cut.has_missing_of(full)
-          and full.has_missing_of(cut)
+        cut.has_matches_of(full, shortest) and full.has_matches_of(cut, 1)
       }
     }
   }
