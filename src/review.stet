@@ -25,13 +25,13 @@ pub type Review {
 pub spec fn Review.intends(self, found: Match) -> Bool { @intended.has(@words[found.word]) }
 pub spec fn Review.bans(self, found: Match) -> Bool { @banned.has(@words[found.word]) }
 
-pub fn Review.is_intended(self, found: Match) -> Bool {
+pub inline fn Review.is_intended(self, found: Match) -> Bool {
   claim result == @intends(found)
 
   @intended.has(@words[found.word])
 }
 
-pub fn Review.is_banned(self, found: Match) -> Bool {
+pub inline fn Review.is_banned(self, found: Match) -> Bool {
   claim result == @bans(found)
 
   @banned.has(@words[found.word])

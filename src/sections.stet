@@ -43,9 +43,7 @@ fn missing_entries(intended: [Entry], words: [Word], matches: [Match]) -> List<E
     found_words.add(words[found.word])
   }
 
-  word_list.once_each(
-    intended.filter(entry => not entry.spellings().any(word => found_words.has(word)))
-  )
+  word_list.once_each(intended, entry => not entry.spellings().any(word => found_words.has(word)))
 }
 
 // Returns the first entry for each banned word that no grid could hold.
@@ -56,7 +54,7 @@ fn unchecked_entries(banned: [Entry]) -> List<Entry> {
     entry.is_all_letters() or result.any(listed => listed.word == entry.word)
   }
 
-  word_list.once_each(banned.filter(entry => not entry.is_all_letters()))
+  word_list.once_each(banned, entry => not entry.is_all_letters())
 }
 
 pub fn Sections.new(

@@ -66,18 +66,20 @@ pub fn parse(text: Str) -> List<Entry> {
   entries
 }
 
-// Returns the first entry for each word, in the list's order.
-pub fn once_each(take entries: List<Entry>) -> List<Entry> {
+// Returns the first wanted entry for each word, in the list's order.
+pub fn once_each(entries: [Entry], is_wanted: fn(Entry) -> Bool) -> List<Entry> {
   claim result.all_distinct(entry => entry.word)
-  claim every entry in result { (old entries).has(entry) }
-  claim every entry in old entries { result.any(first => first.word == entry.word) }
+  claim every entry in result { entries.has(entry) and is_wanted(entry) }
+  claim every entry in entries {
+    if is_wanted(entry) { result.any(first => first.word == entry.word) }
+  }
 
   var firsts = List<Entry>(), seen = Set<Word>()
-  for entry in take entries {
+  for entry in entries {
     invariant every first in firsts { seen.has(first.word) }
     invariant every word in seen { firsts.any(first => first.word == word) }
 
-    if seen.has(entry.word) { continue }
+    if not is_wanted(entry) or seen.has(entry.word) { continue }
     seen.add(entry.word)
     firsts.push(entry)
   }

@@ -42,7 +42,7 @@ test "an accent after a ligature joins its last letter, so the entry can be foun
   expect parse(text).map(entry => entry.is_all_letters()) == [true, false]
 }
 
-test "entries with the same letters are listed once, as they were first typed" {
-  expect once_each(parse("Fuß\nox\nFUẞ\nFuss\nO-X")).map(entry => entry.typed)
-    == ["Fuß", "ox", "Fuss"]
+test "the wanted entries with the same letters are listed once, as they were first typed" {
+  firsts = once_each(parse("Fuß\nox\nFUẞ\nFuss\nO-X"), entry => entry.word.size > 2)
+  expect firsts.map(entry => entry.typed) == ["Fuß", "Fuss"]
 }
