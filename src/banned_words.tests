@@ -1,9 +1,8 @@
-import ./grid
+import ./helpers { sections_of }
 import ./letters
-import ./word_list
 
 fn places_in(rows: Str, banned: Str) -> List<Text> {
-  review = Review(grid.parse(rows), [], [], word_list.parse(banned))
+  review = sections_of(rows, banned: banned).review
   one_match_per_place(review).map(found => {
     "{letters.capitals(review.words[found.word])} {found.start.column} {found.direction.label}"
   })
@@ -22,7 +21,7 @@ test "both spellings of a banned entry are listed" {
 }
 
 fn advice_in(rows: Str, intended: Str, banned: Str) -> List<Text> {
-  review = Review(grid.parse(rows), [], word_list.parse(intended), word_list.parse(banned))
+  review = sections_of(rows, intended: intended, banned: banned).review
   find(review).map(sighting => match sighting.advice {
     some(:inside(outer)) => "inside {letters.capitals(review.words[outer.word])}"
     some(:change(change)) => "{change.cell.row},{change.cell.column} to {change.letter}"

@@ -1,9 +1,9 @@
-import ./grid
+import ./helpers { sections_of }
 import ./letters
 
 fn duplicates_in(rows: Str, dictionary: Str, intended: Str) -> List<Text> {
-  review = Review(grid.parse(rows), word_list.parse(dictionary), word_list.parse(intended))
-  find(review).map(duplicate => "{letters.capitals(duplicate.word)} {duplicate.place_count}")
+  duplicates = sections_of(rows, dictionary, intended).duplicates
+  duplicates.map(duplicate => "{letters.capitals(duplicate.word)} {duplicate.place_count}")
 }
 
 test "only an intended word is a duplicate, even if its places share a cell" {

@@ -1,11 +1,10 @@
-import ./grid
+import ./helpers { sections_of }
 import ./letters
-import ./word_list
 
 fn nested_in(rows: Str, intended: Str) -> List<Text> {
-  review = Review(grid.parse(rows), [], word_list.parse(intended))
-  names = review.words.map(word => letters.capitals(word))
-  find(review).map(pair => "{names[pair.inner.word]} in {names[pair.outer.word]}")
+  sections = sections_of(rows, intended: intended)
+  names = sections.review.words.map(word => letters.capitals(word))
+  sections.nested.map(pair => "{names[pair.inner.word]} in {names[pair.outer.word]}")
 }
 
 test "a palindrome or a single letter is listed once, and isn't inside itself" {

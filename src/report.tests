@@ -1,7 +1,7 @@
 // Compares whole reports, from the text of the files to the text that's printed, with a model that
 // follows README.md and NOTES.md and uses none of the program's code.
 import random
-import ./word_list
+import ./helpers { sections_of }
 
 fn report_on(
   rows: Str,
@@ -10,15 +10,8 @@ fn report_on(
   banned: Str = "",
   shortest: Int = 1,
 ) -> Text {
-  sections = Sections(
-    grid.parse(rows),
-    word_list.parse(dictionary),
-    word_list.parse(intended),
-    word_list.parse(banned),
-    shortest,
-  )
   var printed = List<u8>()
-  write(sections, bytes => printed.extend(bytes))
+  write(sections_of(rows, dictionary, intended, banned, shortest), bytes => printed.extend(bytes))
   printed.utf8_lossy()
 }
 

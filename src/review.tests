@@ -1,9 +1,5 @@
 import unicode
-import ./sections { Sections }
-
-fn missing_from(rows: Str, intended: Str) -> List<Text> {
-  Sections(grid.parse(rows), [], word_list.parse(intended)).missing.map(entry => entry.typed)
-}
+import ./helpers { missing_from }
 
 test "a word may fill the longest line of the grid, but not be longer" {
   expect missing_from("cat", "cat\ntac\ncats") == ["cats"]
