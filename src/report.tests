@@ -2,6 +2,7 @@
 // follows README.md and NOTES.md and uses none of the program's code.
 import random
 import ./helpers { sections_of }
+import ./typing { Keypress, Keypresses, Letter, Spelling, Typed, letters_of, typed }
 
 fn report_on(
   rows: Str,
@@ -13,25 +14,6 @@ fn report_on(
   var printed = List<u8>()
   write(sections_of(rows, dictionary, intended, banned, shortest), bytes => printed.extend(bytes))
   printed.utf8_lossy()
-}
-
-// The shown letters sort as their folded forms do.
-table Letter | lower: Str | upper: Str | shown: Str | spelled_out: Str {
-  a          | "a"        | "A"        | "A"        | "A"
-  f          | "f"        | "F"        | "F"        | "F"
-  s          | "s"        | "S"        | "S"        | "S"
-  sharp_s    | "ß"        | "ẞ"        | "ß"        | "SS"
-  e_acute    | "é"        | "E\u{301}" | "É"        | "É"
-  apostrophe | "\u{2bc}"  | "\u{2bc}"  | "\u{2bc}"  | ""
-  sigma      | "ς"        | "Σ"        | "Σ"        | "Σ"
-  ff         | "\u{fb00}" | "\u{fb00}" | "\u{fb00}" | "FF"
-}
-
-data Typed { letter: Letter, is_upper: Bool }
-type Spelling = List<Typed> where 1 <= it.size <= 4
-
-fn typed(spelling: [Typed], between: Str) -> Text {
-  spelling.map(key => if key.is_upper { key.letter.upper } else { key.letter.lower }).join(between)
 }
 
 fn shown(spelling: [Typed]) -> Text { spelling.map(key => key.letter.shown).join("") }
@@ -223,10 +205,6 @@ fn model(
   report
 }
 
-// A puzzle picks from three letters. With so few, words often overlap, repeat and read both ways.
-type Pick = Int where 0 <= it < 3
-data Keypress { pick: Pick, is_upper: Bool }
-type Keypresses = List<Keypress> where 1 <= it.size <= 4
 type Entries = List<Keypresses> where it.size <= 8
 type Side = Int where 1 <= it <= 4
 
@@ -236,10 +214,6 @@ data Puzzle {
   cells: [Keypress; 16],
   dictionary: Entries,
   intended: Entries,
-}
-
-fn letters_of(keys: [Keypress], alphabet: [Letter; 3]) -> List<Typed> {
-  keys.map(key => Typed { letter: alphabet[key.pick], is_upper: key.is_upper })
 }
 
 fn printed_for(

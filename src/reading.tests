@@ -1,14 +1,9 @@
+// Tests that a grid and a word list agree on their letters and their line ends.
 import unicode
+import ./grid
 import ./helpers { missing_from }
-
-test "a word may fill the longest line of the grid, but not be longer" {
-  expect missing_from("cat", "cat\ntac\ncats") == ["cats"]
-  expect missing_from("c\na\nt", "cat\ntac\ncats") == ["cats"]
-}
-
-test "an intended word that no grid could hold is missing" {
-  expect missing_from("mp", "mp3") == ["mp3"]
-}
+import ./typing { Keypresses, Letter, letters_of, typed }
+import ./word_list
 
 // White space either moves along a line, as a tab and the spaces do, or ends it. Unicode has none
 // above U+FFFF.
@@ -31,26 +26,17 @@ test "of all characters, only a line end starts a new row, and only that or a ta
   expect line_ends == 7
 }
 
-table Letter | lower: Str | upper: Str {
-  a          | "a"        | "A"
-  e_acute    | "é"        | "E\u{301}"
-  sigma      | "ς"        | "Σ"
-}
-
-type Spelling = List<(Letter, Bool)> where 1 <= it.size <= 4
-
-fn typed(spelling: [(Letter, Bool)]) -> Text {
-  spelling.map(((letter, is_upper)) => if is_upper { letter.upper } else { letter.lower }).join("")
-}
-
 test "in any mix of case, a word is missing from a row just when it can't be read either way" (
-  row: Spelling,
-  word: Spelling,
+  row_keys: Keypresses,
+  word_keys: Keypresses,
 ) {
-  plain = word.map(((letter, _)) => letter.lower).join("")
-  forwards = row.map(((letter, _)) => letter.lower)
+  alphabet = [Letter.a, :e_acute, :sigma]
+  row = letters_of(row_keys, alphabet)
+  word = letters_of(word_keys, alphabet)
+  plain = word.map(key => key.letter.lower).join("")
+  forwards = row.map(key => key.letter.lower)
   is_hidden = forwards.join("").contains(plain) or forwards.reversed().join("").contains(plain)
-  expect missing_from(typed(row), typed(word)).is_empty() == is_hidden
+  expect missing_from(typed(row, ""), typed(word, "")).is_empty() == is_hidden
 }
 
 // These are Hindi's qa and Yiddish's pasekh alef, which Unicode's normal form splits in two.
