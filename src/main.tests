@@ -2,16 +2,22 @@
 import random
 import server/scenarios { CommandResult, run_command, start_command, write_file }
 
+// No test's grid has a word of `unrelated`, so with that dictionary only the other lists count.
 fn with_tool(scene: fn()) {
   files = [
     ("grid", "C A T S\nO X A R\nW E T A\n"),
     ("words", "cat\nrat\ncats\ncow\nox\ndog\nate\n"),
+    ("unrelated", "zoo\n"),
   ]
   scenarios.run(main, autostart: false, files: files.map(x => (x.0, x.1.bytes)), scene)
 }
 
 fn refusal(message: Str) -> CommandResult {
   CommandResult { exit_code: 2, stderr: "wordsearch: {message}\n" }
+}
+
+fn letters_warning(file: Str, how_many: Str, line: Int) -> Text {
+  "wordsearch: warning: {file}: {how_many} all letters and can't be found, starting at line {line}\n"
 }
 
 test "lists each word with its cells and its direction, longest first" with scenarios {
@@ -108,9 +114,8 @@ test "points out an intended word that's only inside another, however short" wit
     """
   with_tool(() => {
     write_file("grid", "RAINBOW\nQQQQQQQ\nSTOPQQQ\n")
-    write_file("words", "zoo\n")
     write_file("meant", "top\nrain\nrainbow\nstop\npots\n")
-    expect run_command("grid words --intended meant -s 5") == CommandResult { stdout: expected }
+    expect run_command("grid unrelated --intended meant -s 5") == CommandResult { stdout: expected }
   })
 }
 
@@ -197,8 +202,7 @@ test "tabs separate intended entries too, but spaces never separate entries" wit
 
 test "a warning counts entries, and a tab doesn't start a new line" with scenarios {
   stdout = "Word  Start  End    Direction\nCAT   r1c1   r1c3   right\n"
-  stderr =
-    "wordsearch: warning: words: 1 entry isn't all letters and can't be found, starting at line 2\n"
+  stderr = letters_warning("words", "1 entry isn't", line: 2)
   with_tool(() => {
     write_file("grid", "CAT\n")
     write_file("words", "dog\tcow\ncat\tß2\n")
@@ -236,9 +240,8 @@ test "both spellings of an intended entry are marked, and together they aren't a
     """
   with_tool(() => {
     write_file("grid", "FUßX\nFUSS\n")
-    write_file("words", "zoo\n")
     write_file("meant", "Fuß\n")
-    expect run_command("grid words -i meant") == CommandResult { stdout: expected }
+    expect run_command("grid unrelated -i meant") == CommandResult { stdout: expected }
   })
 }
 
@@ -292,7 +295,7 @@ test "warns of a word list that can't be what was meant" with scenarios {
       == CommandResult { stdout, stderr: "wordsearch: warning: words has no words\n" }
 
     write_file("words", "dog\ncat, cow\nox2\n")
-    stderr = "wordsearch: warning: words: 2 entries aren't all letters and can't be found, starting at line 2\n"
+    stderr = letters_warning("words", "2 entries aren't", line: 2)
     expect run_command("grid words") == CommandResult { stdout, stderr }
   })
 }
@@ -317,12 +320,11 @@ test "two puzzles in one file are refused, and so is a title with a gap under it
   problem = "this gap between rows is wider than another (remove any title or second puzzle)"
   with_tool(() => {
     write_file("grid", "XDX\nXOX\n\nXGX\nXXX\n")
-    write_file("words", "zoo\n")
     write_file("meant", "dog\n")
-    expect run_command("grid words --intended meant") == refusal("grid: line 3: {problem}")
+    expect run_command("grid unrelated --intended meant") == refusal("grid: line 3: {problem}")
 
     write_file("grid", "PETS\n\nDAMN\nCATS\n")
-    expect run_command("grid words") == refusal("grid: line 2: {problem}")
+    expect run_command("grid unrelated") == refusal("grid: line 2: {problem}")
   })
 }
 
@@ -402,14 +404,12 @@ test "warns of a banned entry that can't be found, and leaves it out of the all-
     No banned word that was checked is hidden.
 
     """
-  stderr =
-    "wordsearch: warning: rude: 1 entry isn't all letters and can't be found, starting at line 2\n"
+  stderr = letters_warning("rude", "1 entry isn't", line: 2)
   with_tool(() => {
     write_file("grid", "CAT\n")
-    write_file("words", "zoo\n")
     write_file("meant", "dog\n")
     write_file("rude", "damn\na$$\n")
-    expect run_command("grid words --intended meant --banned rude")
+    expect run_command("grid unrelated --intended meant --banned rude")
       == CommandResult { exit_code: 1, stdout, stderr }
   })
 }
@@ -425,12 +425,11 @@ test "lists each banned entry that wasn't checked once, as it was first typed" w
     No banned word that was checked is hidden.
 
     """
-  stderr = "wordsearch: warning: rude: 3 entries aren't all letters and can't be found, starting at line 2\n"
+  stderr = letters_warning("rude", "3 entries aren't", line: 2)
   with_tool(() => {
     write_file("grid", "DAMN\n")
-    write_file("words", "zoo\n")
     write_file("rude", "crap\ndamn*\n\"Hell\"\nDAMN*\n")
-    expect run_command("grid words --banned rude") == CommandResult { stdout, stderr }
+    expect run_command("grid unrelated --banned rude") == CommandResult { stdout, stderr }
   })
 }
 
@@ -447,13 +446,12 @@ test "the unchecked entries come before the hidden words, and a list may have ph
       OHHECK, r1c1 to r1c6
 
     """
-  stderr =
-    "wordsearch: warning: rude: 1 entry isn't all letters and can't be found, starting at line 3\n"
+  stderr = letters_warning("rude", "1 entry isn't", line: 3)
   with_tool(() => {
     write_file("grid", "OHHECK\n")
-    write_file("words", "zoo\n")
     write_file("rude", "oh heck\n- damn \na$$\n")
-    expect run_command("grid words --banned rude") == CommandResult { exit_code: 3, stdout, stderr }
+    expect run_command("grid unrelated --banned rude")
+      == CommandResult { exit_code: 3, stdout, stderr }
   })
 }
 
@@ -474,13 +472,12 @@ test "a puzzle passes if its banned words are all inside intended ones" with sce
     """
   with_tool(() => {
     write_file("grid", "GRASS\nDOGXX\n")
-    write_file("words", "zoo\n")
     write_file("meant", "grass\ndog\n")
     write_file("rude", "ass\ngod\n")
-    expect run_command("grid words -i meant -b rude") == CommandResult { stdout: expected }
+    expect run_command("grid unrelated -i meant -b rude") == CommandResult { stdout: expected }
 
     write_file("meant", "grass\ndog\nemu\n")
-    expect run_command("grid words -i meant -b rude").exit_code == 1
+    expect run_command("grid unrelated -i meant -b rude").exit_code == 1
   })
 }
 
@@ -531,10 +528,9 @@ test "one change may do for several places, and 3 outranks a missing word's 1" w
     """
   with_tool(() => {
     write_file("grid", "POOP\nNUTS\n")
-    write_file("words", "zoo\n")
     write_file("meant", "nuts\nnoon\n")
     write_file("rude", "poo\npoop\n")
-    expect run_command("grid words -i meant -b rude")
+    expect run_command("grid unrelated -i meant -b rude")
       == CommandResult { exit_code: 3, stdout: expected }
   })
 }
@@ -558,10 +554,9 @@ test "says when a banned word has no filler to change" with scenarios {
     """
   with_tool(() => {
     write_file("grid", "BAT\nURN\nMAP\nSXX\n")
-    write_file("words", "zoo\n")
     write_file("meant", "bat\nurn\nmap\n")
     write_file("rude", "bum\nbums\nBAT\n")
-    expect run_command("grid words -i meant -b rude")
+    expect run_command("grid unrelated -i meant -b rude")
       == CommandResult { exit_code: 3, stdout: expected }
   })
 }
@@ -580,10 +575,9 @@ test "says when every change would make a banned or an intended word" with scena
     """
   with_tool(() => {
     write_file("grid", "HEE\n")
-    write_file("words", "zoo\n")
     write_file("meant", "he\n")
     write_file("rude", "hee\nheh\n")
-    expect run_command("grid words -i meant -b rude")
+    expect run_command("grid unrelated -i meant -b rude")
       == CommandResult { exit_code: 3, stdout: expected }
   })
 }
@@ -594,7 +588,7 @@ test "a banned list with no usable words is refused, after its warning" with sce
     write_file("grid", "DAMN\n")
     write_file("words", "dam\n")
     write_file("rude", "damn, crap\n")
-    warning = "wordsearch: warning: rude: 1 entry isn't all letters and can't be found, starting at line 1\n"
+    warning = letters_warning("rude", "1 entry isn't", line: 1)
     expect run_command("grid words --banned rude")
       == CommandResult { ..refused, stderr: warning + refused.stderr }
 
@@ -617,7 +611,7 @@ test "a banned list with spaces or notes in every usable entry is refused" with 
     expect run_command("grid words --banned rude") == refused
 
     write_file("rude", "damn crap\nhell - mild\na$$\n")
-    warning = "wordsearch: warning: rude: 1 entry isn't all letters and can't be found, starting at line 3\n"
+    warning = letters_warning("rude", "1 entry isn't", line: 3)
     expect run_command("grid words --banned rude")
       == CommandResult { ..refused, stderr: warning + refused.stderr }
   })
@@ -749,8 +743,7 @@ test "the columns are only as wide as the remaining lines need" with scenarios {
 }
 
 test "short entries get no warning, and one that isn't all letters still does" with scenarios {
-  stderr =
-    "wordsearch: warning: words: 1 entry isn't all letters and can't be found, starting at line 3\n"
+  stderr = letters_warning("words", "1 entry isn't", line: 3)
   with_tool(() => {
     write_file("words", "cats\nox\nb4\n")
     expect run_command("grid words --shortest 1000")
@@ -824,9 +817,8 @@ test "--shortest doesn't hide a short intended word's second answer" with scenar
     """
   with_tool(() => {
     write_file("grid", "FOXQ\nQQQQ\nFOXQ\nDEER\n")
-    write_file("words", "zoo\n")
     write_file("meant", "fox\ndeer\n")
-    expect run_command("grid words --intended meant -s 4") == CommandResult { stdout: expected }
+    expect run_command("grid unrelated --intended meant -s 4") == CommandResult { stdout: expected }
   })
 }
 
