@@ -171,3 +171,54 @@ test "says when every change would make a banned or an intended word" with scena
       == CommandResult { exit_code: 3, stdout: expected }
   })
 }
+
+test "a palindrome or a single letter inside an intended word has one line" with scenarios {
+  stdout = """
+    Word  Start  End    Direction
+    EYES  r1c1   r1c4   right (intended)
+    EYE   r1c1   r1c3   right (banned)
+    EYE   r1c3   r1c1   left (banned)
+    Y     r1c2   r1c2   right (intended)
+    Y     r1c2   r1c2   down-right (intended)
+    Y     r1c2   r1c2   down (intended)
+    Y     r1c2   r1c2   down-left (intended)
+    Y     r1c2   r1c2   left (intended)
+    Y     r1c2   r1c2   up-left (intended)
+    Y     r1c2   r1c2   up (intended)
+    Y     r1c2   r1c2   up-right (intended)
+
+    Intended words that are only inside another:
+      Y, inside EYES
+
+    No intended word is missing.
+
+    Banned words that are hidden:
+      EYE, r1c1 to r1c3: inside EYES
+
+    """
+  with_tool(() => {
+    write_file("grid", "EYES\n")
+    write_file("meant", "eyes\ny\n")
+    write_file("rude", "eye\n")
+    expect run_command("grid unrelated -i meant -b rude") == CommandResult { stdout }
+  })
+}
+
+test "there's no advice with an empty list of intended words" with scenarios {
+  stdout = """
+    Word  Start  End    Direction
+    DAMN  r1c1   r1c4   right (banned)
+
+    Banned words that are hidden:
+      DAMN, r1c1 to r1c4
+
+    """
+  stderr = "wordsearch: warning: meant has no words\n"
+  with_tool(() => {
+    write_file("grid", "DAMN\n")
+    write_file("meant", "\n")
+    write_file("rude", "damn\n")
+    expect run_command("grid unrelated -i meant -b rude")
+      == CommandResult { exit_code: 3, stdout, stderr }
+  })
+}

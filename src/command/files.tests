@@ -122,3 +122,23 @@ test "a second list of intended words is refused, so that the first isn't passed
       == refusal("--intended was given twice (see --help)")
   })
 }
+
+test "invisible characters and CR LF make no difference, but accents count" with scenarios {
+  stdout = """
+    Word  Start  End    Direction
+    CAFÉ  r3c1   r3c4   right
+
+    """
+  with_tool(() => {
+    write_file("grid", "\u{feff}XXCA\r\nTXXX\r\nCAFÉ\r\n")
+    write_file("words", "cat\r\nca\u{ad}fé\r\ncafe\r\n")
+    expect run_command("grid words") == CommandResult { stdout }
+  })
+}
+
+test "a character that isn't a letter is reported before an uneven gap" with scenarios {
+  with_tool(() => {
+    write_file("grid", "AB\n\nCD\nEF\nG0\n")
+    expect run_command("grid unrelated") == refusal("grid: line 5: '0' (U+0030) isn't a letter")
+  })
+}

@@ -194,3 +194,25 @@ test "--shortest is refused unless it's given once, with a whole number from 1 t
     expect run_command("grid words {options}") == refusal("--shortest {problem} (see --help)")
   })
 }
+
+test "a change for a short banned word may do for an earlier place too" with scenarios {
+  stdout = """
+    Word  Start  End    Direction
+    CCA   r1c4   r1c2   left (banned)
+
+    No intended word is missing.
+
+    Banned words that are hidden:
+      CCA, r1c4 to r1c2: change r1c2 to C
+      A, r1c1 to r1c1: change r1c1 to C
+      A, r1c2 to r1c2: change r1c2 to C
+
+    """
+  with_tool(() => {
+    write_file("grid", "AACCZ\n")
+    write_file("meant", "z\n")
+    write_file("rude", "cca\na\n")
+    expect run_command("grid unrelated -i meant -b rude -s 2")
+      == CommandResult { exit_code: 3, stdout }
+  })
+}

@@ -48,3 +48,37 @@ test "a grid's cell is never spelled out" with scenarios {
     expect run_command("grid words") == CommandResult { stdout: "No words were found.\n" }
   })
 }
+
+test "a word is listed in each of the eight directions, clockwise from right" with scenarios {
+  stdout = """
+    Word  Start  End    Direction
+    CAT   r3c3   r3c5   right
+    CAT   r3c3   r5c5   down-right
+    CAT   r3c3   r5c3   down
+    CAT   r3c3   r5c1   down-left
+    CAT   r3c3   r3c1   left
+    CAT   r3c3   r1c1   up-left
+    CAT   r3c3   r1c3   up
+    CAT   r3c3   r1c5   up-right
+
+    """
+  with_tool(() => {
+    write_file("grid", "TXTXT\nXAAAX\nTACAT\nXAAAX\nTXTXT\n")
+    write_file("words", "cat\n")
+    expect run_command("grid words") == CommandResult { stdout }
+  })
+}
+
+test "the columns line up after letters that are twice as wide" with scenarios {
+  stdout = """
+    Word    Start  End    Direction
+    日本語  r1c1   r1c3   right
+    本O     r1c2   r2c2   down
+
+    """
+  with_tool(() => {
+    write_file("grid", "日本語\nXOX\n")
+    write_file("words", "日本語\n本o\n")
+    expect run_command("grid words") == CommandResult { stdout }
+  })
+}
