@@ -44,7 +44,6 @@
 - A banned list gets any warning before it's refused. Its usable entries are those that are all
   letters, and one has a space only if that's between its first letter and its last. Any of Unicode's
   spaces counts, but an invisible one doesn't.
-- `--intended` and `--banned` each take one list. Giving either twice is refused.
 
 ### The table and the intended words
 - A one-letter word is reported in all eight directions, and a palindrome from both ends.
@@ -53,21 +52,20 @@
   disguise a rude one.
 - Each spelling is a word of its own in the table, among the duplicates and among the words that are
   only inside another. So with intended "ʼtis", the TIS in ʼTIS is listed. Both spellings of an
-  intended or a banned entry are marked.
+  intended or a banned entry count as intended or banned, and are marked.
 - Words of one length are in the order of their characters' codes, once their case is folded. A
   word's matches are in order of row, column and then direction, clockwise from right.
-- An intended word is a duplicate if it's in more than one set of cells, even inside a longer word.
-  So one palindrome isn't a duplicate. A duplicate doesn't change the exit code.
-- The words that are only inside another, and the hidden banned words, are in the table's order. Where
-  a line of either says `inside`, it names the first match in the table that has all the word's cells,
-  whichever way that reads.
+- An intended word is a duplicate even if one of its places is inside a longer word.
+- The duplicates and the words that are only inside another are listed once each. They're in the
+  table's order, and so are the hidden banned words. A line that says `inside` names the table's
+  first match of another intended word that has all the cells, whichever way that reads.
 - A missing or an unchecked entry is listed once, as it was first typed, in the order of its list.
   "Fuß" and "FUẞ" are one entry. "Fuß" and "Fuss" are two, since FUß would do for only one of them.
 
 ### Banned words
-- The last section has a line for each place of each banned word. A word that's read from the same
-  cells in several directions has only its first line.
-- A cell is filler if no match of an intended word covers it, and a duplicate's matches all count.
+- A banned word that's read from the same cells in several directions has only its first match in the
+  last section.
+- Every match of an intended word keeps its cells from being filler, even if the word is a duplicate.
 - Changes are chosen for the places in order, keeping the changes so far, and skipping a place that
   has a changed cell. A place's filler cells are tried from start to end. In each, the original grid's
   letters are tried in order of their folded codes, apart from ı. The first change after which no
